@@ -1,0 +1,17 @@
+# Notes
+
+## Open questions about the spec
+1. **What is an exclusion?** The spec gives the caller no way to name one, so it's a member that is in both periods but hasn't finished its wait. Should a caller also be able to set a member aside, such as a shop that's being refitted?
+2. **Are the members of the first period newcomers?** The records can't say. They count at once, since otherwise every index would open with a run of breaks.
+3. **Does a member wait again after an absence?** It doesn't: a mended gauge is no newcomer, and a shop that opens only in summer might never count. The wait runs from a member's first record, and goes on while it's away.
+4. **What if members are comparable, but their totals give no ratio to link?** That's a break too, with a reason of its own.
+
+## Rules that must always hold
+1. The four parts of a change add up exactly to the difference between the two totals.
+2. A period's total is the sum of my records for it. No record is dropped or counted twice.
+3. A member is comparable on both sides or on neither, and is in exactly one part.
+4. A newcomer never counts before its wait is over, and always counts after that if it's on both sides.
+5. Only comparable members move the index. Opening or closing a shop doesn't.
+6. When no members are comparable, the index shows a break, and no level reaches across it.
+
+## Other rules
