@@ -3,9 +3,13 @@
 
 pub module
 
+import ./comparison
 import ./period
 
 pub trait Period = period.Period
+pub type Standing = comparison.Standing
+pub type Part<M: Owned> = comparison.Part<M>
+pub type Comparison<M: Owned, P: Period> = comparison.Comparison<M, P>
 
 // What one member, such as a shop or a rain gauge, recorded in one period. The amount is a count of
 // your smallest unit, such as cents. A member with an amount of 0 is present, and a member with no
@@ -33,21 +37,49 @@ pub Problem is Shown {
 }
 
 // A set of records, arranged so that their periods can be compared.
-pub type Panel<M: Key + Copy + Owned, P: Period> { amounts: Map<P, Map<M, Int>> }
+pub type Panel<M: Key + Copy + Owned, P: Period> {
+  wait: Size,
+  amounts: Map<P, Map<M, Int>>,
 
-// The records can be in any order.
-pub fn Panel.new(records: [Record<M, P>]) -> Panel<M, P> fails Problem {
+  // The number of the earliest period in the records, and of each member's own earliest period.
+  start: Int?,
+  first_seen: Map<M, Int>,
+}
+
+// The records can be in any order. A newcomer sits out `wait` periods, counting from its first
+// record, so with a wait of 1 its opening period is never compared with a later one. The members of
+// the earliest period aren't newcomers.
+pub fn Panel.new(records: [Record<M, P>], wait: Size) -> Panel<M, P> fails Problem {
+  amounts = amounts_by_period(records)
+  start = records.map(record => record.period.number()).min()
+  Panel { wait, amounts, start, first_seen: first_periods(records) }
+}
+
+fn amounts_by_period<M: Key + Copy + Owned, P: Period>(
+  records: [Record<M, P>],
+) -> Map<P, Map<M, Int>> {
   var amounts = Map<P, Map<M, Int>>(), volumes = Map<P, i128>()
   for at, record in records {
     edit members = amounts.get_or_insert(record.period, Map())
-    if members.put(record.member, record.amount) is not none { fail :duplicate(at) }
+    if members.put(record.member, record.amount) is not none { fail Problem.duplicate(at) }
 
     edit volume = volumes.get_or_insert(record.period, 0)
     volume += max(i128(record.amount), -i128(record.amount))
-    if volume > max_volume { fail :too_large(at) }
+    if volume > max_volume { fail Problem.too_large(at) }
   }
 
-  Panel { amounts }
+  amounts
+}
+
+fn first_periods<M: Key + Copy + Owned, P: Period>(records: [Record<M, P>]) -> Map<M, Int> {
+  var first_seen = Map<M, Int>()
+  for record in records {
+    number = record.period.number()
+    edit first = first_seen.get_or_insert(record.member, number)
+    first = min(first, number)
+  }
+
+  first_seen
 }
 
 // What a member recorded in a period, or none if it was absent.
@@ -60,4 +92,47 @@ pub fn Panel.amount(self, member: M, period: P) -> Int? {
 pub fn Panel.total(self, period: P) -> Int {
   members = @amounts.get(period) else return 0
   members.values().sum()
+}
+
+// Where a member stands between two periods, or none if it's in neither.
+pub fn Panel.standing(self, member: M, from: P, to: P) -> Standing? {
+  match (@amount(member, from) is not none, @amount(member, to) is not none) {
+    (false, false) => none
+    (false, true) => :arrival
+    (true, false) => :departure
+    (true, true) => if @has_waited(member, min(from.number(), to.number())) {
+      :continuing
+    } else {
+      :excluded
+    }
+  }
+}
+
+// Whether a member's wait is over by the period that has this number.
+fn Panel.has_waited(self, member: M, number: Int) -> Bool {
+  first = @first_seen.get(member) else return false
+  first == @start or i128(number) - first >= @wait
+}
+
+// Splits the change between any two periods, such as a month and the same month a year later.
+pub fn Panel.compare(self, from: P, to: P) -> Comparison<M, P> {
+  var split = Comparison<M, P> { from, to, before: @total(from), after: @total(to) }
+  if @amounts.get(from) is some(members) {
+    for member, amount in members {
+      edit part = split.part(@standing(member, from, to) else panic("it's in `from`"))
+      part.members.push(member)
+      part.before += amount
+    }
+  }
+
+  if @amounts.get(to) is some(members) {
+    for member, amount in members {
+      standing = @standing(member, from, to) else panic("it's in `to`")
+      edit part = split.part(standing)
+      if standing == :arrival { part.members.push(member) }  // The others were listed above.
+      part.after += amount
+    }
+  }
+
+  split
 }

@@ -1,30 +1,117 @@
-fn records(rows: [(Str, Int, Int)]) -> List<Record<Text, Int>> {
-  rows.map(((member, period, amount)) => Record<Text, Int> { member, period, amount })
+import time
+
+fn panel_of(rows: [(Str, Int, Int)], wait: Size = 0) -> Panel<Text, Int> {
+  Panel.new(
+    rows.map(((member, period, amount)) => Record<Text, Int> { member, period, amount }),
+    wait,
+  )
 }
 
 test "a period's total is the sum of its records, in any order" {
-  panel = Panel.new(records([("a", 2, 7), ("b", 1, 5), ("b", 2, -3), ("a", 1, 10)]))
+  panel = panel_of([("a", 2, 7), ("b", 1, 5), ("b", 2, -3), ("a", 1, 10)])
   expect panel.total(1) == 15 and panel.total(2) == 4 and panel.total(3) == 0
 }
 
 test "an amount of zero isn't an absence" {
-  panel = Panel.new(records([("a", 1, 0), ("b", 2, 4)]))
+  panel = panel_of([("a", 1, 0), ("b", 2, 4)])
   expect panel.amount("a", 1) == 0
   expect panel.amount("a", 2) is none and panel.amount("a", 3) is none
 }
 
 test "a second record for a member and a period is refused" {
   rows = [("a", 1, 5), ("a", 2, 5), ("b", 1, 5), ("a", 1, each(5, 6))]
-  expect Panel.new(records(rows)) fails :duplicate(3)
+  expect panel_of(rows) fails :duplicate(3)
 }
 
 test "a period is refused once its amounts pass the limit, whatever their signs" {
-  expect Panel.new(records([("a", 1, max_volume), ("a", 2, -max_volume)])).total(1) == max_volume
-  expect Panel.new(records([("a", 1, max_volume), ("b", 1, each(1, -1))])) fails :too_large(1)
-  expect Panel.new(records([("a", 1, each(Int.min_value(), Int.max_value()))])) fails :too_large(0)
+  expect panel_of([("a", 1, max_volume), ("a", 2, -max_volume)]).total(1) == max_volume
+  expect panel_of([("a", 1, max_volume), ("b", 1, each(1, -1))]) fails :too_large(1)
+  expect panel_of([("a", 1, each(Int.min_value(), Int.max_value()))]) fails :too_large(0)
 }
 
 expect "{Problem.duplicate(3)}" == "records[3] has the same member and period as an earlier record"
 
 expect "{Problem.too_large(0)}"
   == "records[0] takes its period's amounts past 4611686018427387903, ignoring signs"
+
+test "a change is split four ways" {
+  panel = panel_of(
+    [
+      ("old", 1, 90),
+      ("old", 2, 100),
+      ("old", 3, 104),
+      ("closed", 1, 35),
+      ("closed", 2, 30),
+      ("young", 2, 5),
+      ("young", 3, 25),
+      ("opened", 3, 50),
+    ],
+    wait: 1,
+  )
+
+  split = panel.compare(2, 3)
+  expect split.before == 135 and split.after == 179 and split.change() == 44
+  expect split.continuing == Part<Text> { members: ["old"], before: 100, after: 104 }
+  expect split.arrivals == Part<Text> { members: ["opened"], after: 50 }
+  expect split.departures == Part<Text> { members: ["closed"], before: 30 }
+  expect split.exclusions == Part<Text> { members: ["young"], before: 5, after: 25 }
+  expect Standing.all.map(standing => split.part(standing).change()) == [4, 50, -30, 20]
+}
+
+test "a newcomer sits out exactly its wait" {
+  panel = panel_of([("old", 1, 1), ("new", 2, 1), ("new", 3, 1), ("new", 4, 1), ("new", 5, 1)], 2)
+  expect panel.standing("new", 0, 1) is none
+  expect panel.standing("new", 1, 2) == :arrival
+  expect panel.standing("new", 2, 3) == :excluded
+  expect panel.standing("new", 3, 4) == :excluded
+  expect panel.standing("new", 4, 5) == :continuing
+}
+
+test "with no wait, a newcomer counts as soon as it's on both sides" {
+  expect panel_of([("old", 1, 1), ("new", 2, 1), ("new", 3, 1)]).standing("new", 2, 3)
+    == :continuing
+}
+
+test "the members of the earliest period don't wait" {
+  expect panel_of([("a", 8, 1), ("a", 7, 1)], wait: 12).standing("a", 7, 8) == :continuing
+}
+
+test "a member that comes back is an arrival, but doesn't wait again" {
+  panel = panel_of([("old", 1, 1), ("gauge", 2, 1), ("gauge", 4, 1), ("gauge", 5, 1)], wait: 2)
+  expect panel.standing("gauge", 2, 3) == :departure
+  expect panel.standing("gauge", 3, 4) == :arrival
+  expect panel.standing("gauge", 4, 5) == :continuing
+}
+
+test "the wait has to be over by the earlier period, whichever side that is" {
+  panel = panel_of([("old", 1, 1), ("new", 2, 1), ("new", 9, 1)], wait: 3)
+  expect panel.standing("new", 2, 9) == :excluded and panel.standing("new", 9, 2) == :excluded
+}
+
+test "a month is compared with the same month a year later" {
+  may_2025 = time.YearMonth { year: 2025, month: 5 }
+  may_2026 = time.YearMonth { year: 2026, month: 5 }
+  panel = Panel.new(
+    [
+      Record { member: 7, period: may_2025, amount: 200 },
+      Record { member: 7, period: may_2026, amount: 210 },
+      Record { member: 8, period: may_2026, amount: 90 },
+    ],
+    wait: 12,
+  )
+
+  split = panel.compare(may_2025, may_2026)
+  expect split.continuing.change() == 10 and split.arrivals.members == [8]
+}
+
+test "the largest swing, between the most distant periods, doesn't overflow" {
+  (first, last) = (Int.min_value(), Int.max_value())
+  rows = [
+    ("old", first, 1),
+    ("a", first + 1, 0),
+    ("a", last - 1, max_volume),
+    ("a", last, -max_volume),
+  ]
+  split = panel_of(rows, wait: 1 << 56).compare(last - 1, last)
+  expect split.change() == -2 * max_volume and split.continuing.change() == split.change()
+}
