@@ -15,3 +15,5 @@
 6. When no members are comparable, the index shows a break, and no level reaches across it.
 
 ## Other rules
+- A part lists its members in the order of their records in `from`, and arrivals in the order of their records in `to`.
+- If several records are at fault, the failure names the first of them.

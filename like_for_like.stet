@@ -136,3 +136,15 @@ pub fn Panel.compare(self, from: P, to: P) -> Comparison<M, P> {
 
   split
 }
+
+// The periods from the earliest record to the latest, in order. A run of periods that have no
+// records is listed once, as the first of them.
+pub fn Panel.periods(self) -> List<P> { period.timeline(@amounts.keys()) }
+
+// Compares each of `periods()` with the one before it.
+pub fn Panel.changes(self) -> List<Comparison<M, P>> {
+  periods = @periods()
+  var changes = List<Comparison<M, P>>()
+  for at in 1..periods.size { changes.push(@compare(periods[at - 1], periods[at])) }
+  changes
+}

@@ -115,3 +115,41 @@ test "the largest swing, between the most distant periods, doesn't overflow" {
   split = panel_of(rows, wait: 1 << 56).compare(last - 1, last)
   expect split.change() == -2 * max_volume and split.continuing.change() == split.change()
 }
+
+test "fewer than two periods have no changes" {
+  expect panel_of([]).periods() == [] and panel_of([]).changes() == []
+  expect panel_of([("a", 4, 1)]).periods() == [4] and panel_of([("a", 4, 1)]).changes() == []
+}
+
+test "everyone departs into a gap in the records, and arrives after it" {
+  changes = panel_of([("a", 6, 30), ("a", 1, 10), ("a", 2, 20)]).changes()
+  expect changes.map(split => (split.from, split.to)) == [(1, 2), (2, 3), (3, 6)]
+  expect changes.map(split => split.continuing.change()) == [10, 0, 0]
+  expect changes[1].departures.change() == -20 and changes[2].arrivals.change() == 30
+}
+
+// A caller's own period, which skips weekends.
+data TradingDay { week: u16, day: Weekday }
+type Weekday = Int where 0 <= it < 5
+
+TradingDay is Period {
+  fn number(self) -> Int { Int(@week) * 5 + @day }
+
+  fn next(self) -> TradingDay? {
+    if @day < 4 { return TradingDay { week: @week, day: @day + 1 } }
+    TradingDay { week: try @week.checked_add(1), day: 0 }
+  }
+}
+
+test "a caller's own period decides what a gap is" {
+  (friday, monday) = (TradingDay { week: 1, day: 4 }, TradingDay { week: 2, day: 0 })
+  panel = Panel.new(
+    [
+      Record { member: 1, period: monday, amount: 8 },
+      Record { member: 1, period: friday, amount: 5 },
+    ],
+    wait: 0,
+  )
+
+  expect panel.changes().map(split => split.continuing.change()) == [3]
+}

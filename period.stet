@@ -26,3 +26,18 @@ pub time.YearMonth is Period {
   fn number(self) -> Int { Int(@year) * 12 + Int(@month) }
   fn next(self) -> time.YearMonth? { @plus_months(1) }
 }
+
+// Puts distinct periods in order, and adds the first period of each gap between them. That's enough
+// to stop a comparison from jumping the gap, and one mistyped year can't add millions of periods.
+pub fn timeline<P: Period>(recorded: [P]) -> List<P> {
+  var periods = List<P>()
+  for period in recorded.sorted_by(item => item.number()) {
+    if periods.last() is some(last) and last.next() is some(next) and next != period {
+      periods.push(next)
+    }
+
+    periods.push(period)
+  }
+
+  periods
+}
