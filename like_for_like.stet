@@ -4,12 +4,20 @@
 pub module
 
 import ./comparison
+import ./index
 import ./period
 
 pub trait Period = period.Period
 pub type Standing = comparison.Standing
 pub type Part<M: Owned> = comparison.Part<M>
 pub type Comparison<M: Owned, P: Period> = comparison.Comparison<M, P>
+pub type Point<P: Period> = index.Point<P>
+pub type Reading = index.Reading
+pub type Break = index.Break
+pub type IndexOverflow = index.IndexOverflow
+
+// The index's level in its first period, and in each one where it breaks.
+pub const base_level = index.base_level
 
 // What one member, such as a shop or a rain gauge, recorded in one period. The amount is a count of
 // your smallest unit, such as cents. A member with an amount of 0 is present, and a member with no
@@ -147,4 +155,17 @@ pub fn Panel.changes(self) -> List<Comparison<M, P>> {
   var changes = List<Comparison<M, P>>()
   for at in 1..periods.size { changes.push(@compare(periods[at - 1], periods[at])) }
   changes
+}
+
+// Chains the continuing members' changes into an index, with a point for each of `periods()`.
+pub fn Panel.index(self) -> List<Point<P>> fails IndexOverflow {
+  periods = @periods()
+  first = periods.first() else return []
+  var chain = index.Chain.new(first)
+  var points: List<Point<P>> = [Point { period: first, base: first, reading: :start }]
+  for at in 1..periods.size {
+    points.push(chain.advance(@compare(periods[at - 1], periods[at])))
+  }
+
+  points
 }

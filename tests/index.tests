@@ -1,0 +1,95 @@
+import like_for_like { IndexOverflow, Panel, Point, Reading, Record, max_volume }
+
+// Each row is a member, and has its amount for each period from 0 on.
+fn index_of(rows: [List<Int?>], wait: Size = 0) -> List<Point<Int>> {
+  var records = List<Record<Int, Int>>()
+  for member, row in rows {
+    for period, cell in row {
+      if cell is some(amount) { records.push(Record { member, period, amount }) }
+    }
+  }
+
+  Panel.new(records, wait).index()
+}
+
+fn readings(rows: [List<Int?>], wait: Size = 0) -> List<Reading> {
+  index_of(rows, wait).map(point => point.reading)
+}
+
+expect index_of([]) == []
+expect index_of([[5]]) == [Point { period: 0, base: 0, reading: :start }]
+
+test "opening and closing shops doesn't move the index" {
+  expect readings([[10, 10, 10, 10], [none, 70, 70, 70], [30, 30, none, none]])
+    == [:start, :linked(100.0), :linked(100.0), :linked(100.0)]
+}
+
+test "links multiply, and a newcomer joins them after its wait" {
+  expect readings([[100, 110, 121, 100], [none, 1, 79, 200]], wait: 1)
+    == [:start, :linked(110.0), :linked(121.0), :linked(181.5)]
+}
+
+test "the index goes on after all of its first members have left" {
+  expect readings([[10, 20, none], [none, 4, 6]]) == [:start, :linked(200.0), :linked(300.0)]
+}
+
+test "with nobody comparable the index breaks, and starts again from a new base" {
+  expect index_of([[10, 20, none, none], [none, none, 40, 50]]) == [
+    Point { period: 0, base: 0, reading: :start },
+    Point { period: 1, base: 0, reading: :linked(200.0) },
+    Point { period: 2, base: 2, reading: :broken(:no_comparable_members) },
+    Point { period: 3, base: 2, reading: :linked(125.0) },
+  ]
+}
+
+test "members that are still waiting make no link" {
+  expect readings([[10, 20, none], [none, 4, 6]], wait: 1)[2] == :broken(:no_comparable_members)
+}
+
+test "a period with no records breaks the index on both sides" {
+  nobody = Reading.broken(:no_comparable_members)
+  expect readings([[10, none, 20, 30]]) == [:start, nobody, nobody, :linked(150.0)]
+}
+
+test "a dry month takes the index to zero, and it starts again with the rain" {
+  expect readings([[8, 0, 0, 4, 6]]) == [
+    :start,
+    :linked(0.0),
+    :broken(:growth_from_zero),
+    :broken(:growth_from_zero),
+    :linked(150.0),
+  ]
+}
+
+test "an index at zero doesn't swallow the growth of other members" {
+  expect readings([[8, 0, 0, 0], [none, 5, 10, 20]])
+    == [:start, :linked(0.0), :broken(:index_at_zero), :linked(200.0)]
+}
+
+test "a negative total makes no link, but one member's refunds can be part of one" {
+  negative = Reading.broken(:negative_total)
+  expect readings([[5, -5, -10, 5]]) == [:start, negative, negative, negative]
+  expect readings([[12, 20], [-2, -5]]) == [:start, :linked(150.0)]
+}
+
+test "rounding doesn't build up over a long chain" {
+  // A visitor joins each link, so that no link starts from the total that the last one ended with.
+  var rows: List<List<Int?>> = [List.filled_by(301, period => some(7 + period % 3))]
+  for first in 0..300 {
+    var row = List.filled<Int?>(first, none)
+    row.append([some(3 * (7 + first % 3)), some(3 * (7 + (first + 1) % 3))])
+    rows.push(row)
+  }
+
+  expect readings(rows)[300] == :linked(100.0)
+}
+
+// Each member takes over from the last, and grows from 1 to about 10^18.7.
+fn relay(members: Size) -> List<List<Int?>> {
+  List.filled_by(members, first => List.filled<Int?>(first, none) + [some(1), some(max_volume - 1)])
+}
+
+test "an index too large for a float is a failure" {
+  expect readings(relay(16))[16] is :linked(level) and 4.1e300 < level < 4.2e300
+  expect readings(relay(17)) fails IndexOverflow {}
+}
