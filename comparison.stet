@@ -33,6 +33,13 @@ pub data Comparison<M: Owned, P: Period> {
 // The change in the total, whatever its cause.
 pub fn Comparison.change(self) -> Int { @after - @before }
 
+// The like-for-like growth, as a percentage. It's none unless the continuing members start from a
+// positive total, so it's none if nobody is comparable.
+pub fn Comparison.growth_percent(self) -> F64? {
+  if @continuing.before <= 0 { return none }
+  100.0 * F64(@continuing.change()) / F64(@continuing.before)
+}
+
 pub fn Comparison.part(self, standing: Standing) -> edit Part<M> {
   match standing {
     :continuing => @continuing

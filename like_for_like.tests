@@ -116,6 +116,16 @@ test "the largest swing, between the most distant periods, doesn't overflow" {
   expect split.change() == -2 * max_volume and split.continuing.change() == split.change()
 }
 
+test "growth is that of the continuing members alone" {
+  panel = panel_of([("a", 1, 200), ("gone", 1, 70), ("a", 2, 195), ("new", 2, 900)])
+  expect panel.compare(1, 2).growth_percent() == -2.5
+}
+
+test "there's no growth figure without a positive total to start from" {
+  expect panel_of([("a", 1, 5), ("b", 2, 5)]).compare(1, 2).growth_percent() is none
+  expect panel_of([("a", 1, each(0, -5)), ("a", 2, 5)]).compare(1, 2).growth_percent() is none
+}
+
 test "fewer than two periods have no changes" {
   expect panel_of([]).periods() == [] and panel_of([]).changes() == []
   expect panel_of([("a", 4, 1)]).periods() == [4] and panel_of([("a", 4, 1)]).changes() == []
