@@ -1,0 +1,158 @@
+// Compares the package with a slow model that works straight from the list of records.
+
+import big
+import like_for_like { Panel, Point, Reading, Record, Standing }
+
+type Row = Record<Int, Int>
+
+// There are few members and periods, so that generated records overlap.
+type Member = Int where 0 <= it < 4
+type Month = Int where 0 <= it < 7
+type Wait = Int where 0 <= it <= 3
+
+fn recorded(rows: [Row], member: Int, period: Int) -> Int? {
+  rows.first_where(row => row.member == member and row.period == period)?.amount
+}
+
+fn model_standing(rows: [Row], wait: Int, member: Int, from: Int, to: Int) -> Standing? {
+  was_there = recorded(rows, member, from) is not none
+  is_there = recorded(rows, member, to) is not none
+  if not was_there {
+    return if is_there { :arrival } else { none }
+  }
+
+  if not is_there { return :departure }
+
+  own = rows.filter(row => row.member == member)
+  is_newcomer = own.all(row => rows.any(other => other.period < row.period))
+  has_waited = own.any(row => row.period + wait <= from and row.period + wait <= to)
+  if is_newcomer and not has_waited { :excluded } else { :continuing }
+}
+
+// The records of one side that belong to the members with this standing.
+fn model_side(
+  rows: [Row],
+  wait: Int,
+  pair: (Int, Int),
+  side: Int,
+  standing: Standing,
+) -> List<Row> {
+  rows.filter(
+    row => row.period == side and model_standing(rows, wait, row.member, pair.0, pair.1) == standing
+  )
+}
+
+fn model_periods(rows: [Row]) -> List<Int> {
+  var periods = List<Int>()
+  for period in 0..7 {
+    opens_gap = rows.any(row => row.period == period - 1) and rows.any(row => row.period > period)
+    if opens_gap or rows.any(row => row.period == period) { periods.push(period) }
+  }
+
+  periods
+}
+
+fn model_index(rows: [Row], wait: Int) -> List<Point<Int>> {
+  var points = List<Point<Int>>(), base = 0
+  var top = big.Integer.from_int(100), bottom = big.Integer.from_int(1)
+  for period in model_periods(rows) {
+    pair = (period - 1, period)
+    comparable = model_side(rows, wait, pair, period, :continuing)
+    before = model_side(rows, wait, pair, period - 1, :continuing).sum(row => row.amount)
+    after = comparable.sum(row => row.amount)
+    reading: Reading = if points.is_empty() {
+      :start
+    } else if comparable.is_empty() {
+      :broken(:no_comparable_members)
+    } else if min(before, after) < 0 {
+      :broken(:negative_total)
+    } else if before == 0 {
+      :broken(:growth_from_zero)
+    } else if top.is_zero() {
+      :broken(:index_at_zero)
+    } else {
+      (top, bottom) = (top.mul_int(after), bottom.mul_int(before))
+      :linked(top.divide_to_float(bottom) else panic("six links fit in a float"))
+    }
+
+    if reading is not :linked(_) {
+      (base, top, bottom) = (period, big.Integer.from_int(100), big.Integer.from_int(1))
+    }
+
+    points.push(Point { period, base, reading })
+  }
+
+  points
+}
+
+fn expect_same_as_model(rows: [Row], wait: Wait) {
+  panel = Panel.new(rows, wait)
+  for from in 0..7 {
+    for to in 0..7 {
+      split = panel.compare(from, to)
+      expect split.from == from and split.to == to
+      expect split.before == rows.filter(row => row.period == from).sum(row => row.amount)
+      expect split.after == rows.filter(row => row.period == to).sum(row => row.amount)
+      expect Standing.all.sum(standing => split.part(standing).change()) == split.change()
+      for standing in Standing.all {
+        before = model_side(rows, wait, (from, to), from, standing)
+        after = model_side(rows, wait, (from, to), to, standing)
+        listed = if standing == :arrival { after } else { before }
+        expect split.part(standing).members == listed.map(row => row.member)
+        expect split.part(standing).before == before.sum(row => row.amount)
+        expect split.part(standing).after == after.sum(row => row.amount)
+      }
+    }
+  }
+
+  periods = model_periods(rows)
+  expect panel.periods() == periods
+  expect panel.changes()
+    == List.filled_by(max(periods.size - 1, 0), at => panel.compare(periods[at], periods[at + 1]))
+  expect panel.index() == model_index(rows, wait)
+}
+
+test "records in any order agree with the model" (cells: List<(Member, Month, i32)>, wait: Wait) {
+  var rows = List<Row>()
+  for (member, period, amount) in cells {
+    row = Row { member, period, amount }
+    if recorded(rows, member, period) is none {
+      rows.push(row)
+    } else {
+      expect Panel.new(rows + [row], wait) fails :duplicate(at) and at == rows.size
+    }
+  }
+
+  expect_same_as_model(rows, wait)
+}
+
+// A full grid with few zeros and no refunds makes long chains, which the test above seldom does.
+test "busy records agree with the model" (grid: [[u8; 7]; 4], wait: Wait) {
+  var rows = List<Row>()
+  for member, cells in grid {
+    for period, cell in cells {
+      if cell % 4 != 3 {
+        rows.push(Row { member, period, amount: (Int(cell) + period) % 50 })
+      }
+    }
+  }
+
+  expect_same_as_model(rows, wait)
+}
+
+test "every small history agrees with the model" {
+  // Each of two members is absent, at zero or positive in each of four periods.
+  for history in 0..3.pow(8) {
+    var rows = List<Row>()
+    for cell in 0..8 {
+      state = history / 3.pow(cell) % 3
+      if state > 0 {
+        rows.push(Row { member: cell / 4, period: cell % 4, amount: (state - 1) * (cell + 1) })
+      }
+    }
+
+    for wait in 0..=2 {
+      expect Panel.new(rows, wait).index() == model_index(rows, wait)
+    }
+  }
+}
