@@ -48,3 +48,53 @@ pub fn Comparison.part(self, standing: Standing) -> edit Part<M> {
     :excluded => @exclusions
   }
 }
+
+// The parts make up both totals, and so their changes make up the difference between the two.
+pub spec fn Comparison.adds_up(self) -> Bool {
+  @before == @continuing.before + @departures.before + @exclusions.before
+    and @after == @continuing.after + @arrivals.after + @exclusions.after
+    and @arrivals.before == 0
+    and @departures.after == 0
+}
+
+// One member's amount on one side of a comparison.
+pub data Entry<M: Owned> { member: M, amount: Int, standing: Standing }
+
+pub fn gather<M: Key + Copy + Owned>(
+  before: [Entry<M>],
+  after: [Entry<M>],
+  standing: Standing,
+) -> Part<M> {
+  claim result.before == sum_of(before, standing) and result.after == sum_of(after, standing)
+  claim every member: M {
+    result.members.has(member) == any entry in (if standing == :arrival { after } else { before }) {
+      entry.member == member and entry.standing == standing
+    }
+  }
+
+  listed = if standing == :arrival { after } else { before }
+  Part {
+    members: listed.filter_map(entry => if entry.standing == standing {
+      entry.member
+    } else {
+      none
+    }),
+    before: before.sum(entry => if entry.standing == standing { entry.amount } else { 0 }),
+    after: after.sum(entry => if entry.standing == standing { entry.amount } else { 0 }),
+  }
+}
+
+pub spec fn sum_of<M: Owned>(entries: [Entry<M>], standing: Standing) -> Int {
+  entries.sum(entry => if entry.standing == standing { entry.amount } else { 0 })
+}
+
+pub proof fn standings_share_the_sum<M: Owned>(entries: [Entry<M>]) {
+  claim entries.sum(entry => entry.amount)
+    == sum_of(entries, :continuing)
+      + sum_of(entries, :arrival)
+      + sum_of(entries, :departure)
+      + sum_of(entries, :excluded)
+  claim every standing: Standing {
+    if (every entry in entries { entry.standing != standing }) { sum_of(entries, standing) == 0 }
+  }
+}

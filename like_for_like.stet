@@ -3,7 +3,7 @@
 
 pub module
 
-import ./comparison
+import ./comparison { Entry }
 import ./index
 import ./period
 
@@ -104,6 +104,13 @@ pub fn Panel.total(self, period: P) -> Int {
 
 // Where a member stands between two periods, or none if it's in neither.
 pub fn Panel.standing(self, member: M, from: P, to: P) -> Standing? {
+  spec was_present = @amount(member, from) is not none
+  spec is_present = @amount(member, to) is not none
+
+  claim (result == :arrival) == (is_present and not was_present)
+  claim (result == :departure) == (was_present and not is_present)
+  claim (result == :continuing or result == :excluded) == (was_present and is_present)
+
   match (@amount(member, from) is not none, @amount(member, to) is not none) {
     (false, false) => none
     (false, true) => :arrival
@@ -124,25 +131,61 @@ fn Panel.has_waited(self, member: M, number: Int) -> Bool {
 
 // Splits the change between any two periods, such as a month and the same month a year later.
 pub fn Panel.compare(self, from: P, to: P) -> Comparison<M, P> {
-  var split = Comparison<M, P> { from, to, before: @total(from), after: @total(to) }
-  if @amounts.get(from) is some(members) {
-    for member, amount in members {
-      edit part = split.part(@standing(member, from, to) else panic("it's in `from`"))
-      part.members.push(member)
-      part.before += amount
+  claim result.from == from and result.to == to
+  claim result.before == @total(from) and result.after == @total(to)
+  claim result.adds_up()
+
+  // One standing decides both where a member is listed and where each of its amounts goes.
+  claim every standing: Standing, member: M {
+    result.part(standing).members.has(member) == (@standing(member, from, to) == standing)
+  }
+
+  claim every standing: Standing {
+    result.part(standing).before == @subtotal(from, from, to, standing)
+      and result.part(standing).after == @subtotal(to, from, to, standing)
+  }
+
+  before = @entries(from, from, to)
+  after = @entries(to, from, to)
+  proof comparison.standings_share_the_sum(before)
+  proof comparison.standings_share_the_sum(after)
+  Comparison {
+    from,
+    to,
+    before: @total(from),
+    after: @total(to),
+    continuing: comparison.gather(before, after, :continuing),
+    arrivals: comparison.gather(before, after, :arrival),
+    departures: comparison.gather(before, after, :departure),
+    exclusions: comparison.gather(before, after, :excluded),
+  }
+}
+
+// The members of the period `side`, which is `from` or `to`, and where each stands between the two.
+fn Panel.entries(self, side: P, from: P, to: P) -> List<Entry<M>> {
+  proved require side == from or side == to
+  claim result.sum(entry => entry.amount) == @total(side)
+  claim every entry in result {
+    @amount(entry.member, side) == entry.amount
+      and @standing(entry.member, from, to) == entry.standing
+  }
+
+  claim every member: M {
+    if @amount(member, side) is not none {
+      any entry in result { entry.member == member }
     }
   }
 
-  if @amounts.get(to) is some(members) {
-    for member, amount in members {
-      standing = @standing(member, from, to) else panic("it's in `to`")
-      edit part = split.part(standing)
-      if standing == :arrival { part.members.push(member) }  // The others were listed above.
-      part.after += amount
-    }
+  claim every standing: Standing {
+    comparison.sum_of(result, standing) == @subtotal(side, from, to, standing)
   }
 
-  split
+  members = @amounts.get(side) else return []
+  members.entry_list().map(entry => Entry {
+    member: entry.key,
+    amount: entry.value,
+    standing: @standing(entry.key, from, to) else panic("it's in one of the two"),
+  })
 }
 
 // The periods from the earliest record to the latest, in order. A run of periods that have no
@@ -168,4 +211,11 @@ pub fn Panel.index(self) -> List<Point<P>> fails IndexOverflow {
   }
 
   points
+}
+
+// What the members that have one standing between `from` and `to` recorded in the period `side`.
+pub spec fn Panel.subtotal(self, side: P, from: P, to: P, standing: Standing) -> Int {
+  members = @amounts.get(side) else return 0
+  members.entry_list()
+    .sum(entry => if @standing(entry.key, from, to) == standing { entry.value } else { 0 })
 }
