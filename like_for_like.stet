@@ -58,6 +58,38 @@ pub type Panel<M: Key + Copy + Owned, P: Period> {
 // record, so with a wait of 1 its opening period is never compared with a later one. The members of
 // the earliest period aren't newcomers.
 pub fn Panel.new(records: [Record<M, P>], wait: Size) -> Panel<M, P> fails Problem {
+  claim fails
+    == (has_duplicate(records)
+      or any record in records { volume(records, record.period) > max_volume })
+
+  // The panel has each record, once, and nothing else.
+  claim if succeeds {
+    every record in records { result.amount(record.member, record.period) == record.amount }
+  }
+
+  claim if succeeds {
+    every member: M, period: P {
+      if result.amount(member, period) is not none {
+        any record in records { record.member == member and record.period == period }
+      }
+    }
+  }
+
+  claim if succeeds {
+    every period: P { result.total(period) == sum_in(records, period) }
+  }
+
+  // A member's wait is over just when one of its records is old enough, or is among the earliest.
+  claim if succeeds {
+    every member: M, number: Int {
+      result.has_waited(member, number) == any record in records {
+        record.member == member
+          and (record.period.number() + wait <= number
+            or every other in records { record.period.number() <= other.period.number() })
+      }
+    }
+  }
+
   amounts = amounts_by_period(records)
   start = records.map(record => record.period.number()).min()
   Panel { wait, amounts, start, first_seen: first_periods(records) }
@@ -66,22 +98,50 @@ pub fn Panel.new(records: [Record<M, P>], wait: Size) -> Panel<M, P> fails Probl
 fn amounts_by_period<M: Key + Copy + Owned, P: Period>(
   records: [Record<M, P>],
 ) -> Map<P, Map<M, Int>> {
+  claim fails
+    == (has_duplicate(records)
+      or any record in records { volume(records, record.period) > max_volume })
+  claim if succeeds { holds_exactly(result, records) }
+
   var amounts = Map<P, Map<M, Int>>(), volumes = Map<P, i128>()
   for at, record in records {
+    invariant holds_exactly(amounts, records[..at])
+    invariant not has_duplicate(records[..at])
+    invariant every period: P {
+      (volumes.get(period) else 0) == volume(records[..at], period)
+        and volume(records[..at], period) <= max_volume
+    }
+
     edit members = amounts.get_or_insert(record.period, Map())
     if members.put(record.member, record.amount) is not none { fail Problem.duplicate(at) }
 
-    edit volume = volumes.get_or_insert(record.period, 0)
-    volume += max(i128(record.amount), -i128(record.amount))
-    if volume > max_volume { fail Problem.too_large(at) }
+    edit so_far = volumes.get_or_insert(record.period, 0)
+    so_far += max(i128(record.amount), -i128(record.amount))
+    if so_far > max_volume { fail Problem.too_large(at) }
   }
 
   amounts
 }
 
 fn first_periods<M: Key + Copy + Owned, P: Period>(records: [Record<M, P>]) -> Map<M, Int> {
+  claim every record in records {
+    result.get(record.member) is some(first) and first <= record.period.number()
+  }
+
+  claim every member, first in result {
+    any record in records { record.member == member and record.period.number() == first }
+  }
+
   var first_seen = Map<M, Int>()
-  for record in records {
+  for at, record in records {
+    invariant every done in records[..at] {
+      first_seen.get(done.member) is some(first) and first <= done.period.number()
+    }
+
+    invariant every member, first in first_seen {
+      any done in records[..at] { done.member == member and done.period.number() == first }
+    }
+
     number = record.period.number()
     edit first = first_seen.get_or_insert(record.member, number)
     first = min(first, number)
@@ -110,6 +170,11 @@ pub fn Panel.standing(self, member: M, from: P, to: P) -> Standing? {
   claim (result == :arrival) == (is_present and not was_present)
   claim (result == :departure) == (was_present and not is_present)
   claim (result == :continuing or result == :excluded) == (was_present and is_present)
+  claim (result == :continuing)
+    == (was_present
+      and is_present
+      and @has_waited(member, from.number())
+      and @has_waited(member, to.number()))
 
   match (@amount(member, from) is not none, @amount(member, to) is not none) {
     (false, false) => none
@@ -218,4 +283,44 @@ pub spec fn Panel.subtotal(self, side: P, from: P, to: P, standing: Standing) ->
   members = @amounts.get(side) else return 0
   members.entry_list()
     .sum(entry => if @standing(entry.key, from, to) == standing { entry.value } else { 0 })
+}
+
+spec fn sum_in<M: Key + Copy + Owned, P: Period>(records: [Record<M, P>], period: P) -> Int {
+  records.sum(record => if record.period == period { record.amount } else { 0 })
+}
+
+spec fn volume<M: Key + Copy + Owned, P: Period>(records: [Record<M, P>], period: P) -> Int {
+  claim result >= 0
+
+  records.sum(record => if record.period == period {
+    max(record.amount, -record.amount)
+  } else {
+    0
+  })
+}
+
+spec fn has_duplicate<M: Key + Copy + Owned, P: Period>(records: [Record<M, P>]) -> Bool {
+  any i in 0..records.size {
+    any j in 0..i {
+      records[i].member == records[j].member and records[i].period == records[j].period
+    }
+  }
+}
+
+spec fn holds_exactly<M: Key + Copy + Owned, P: Period>(
+  amounts: Map<P, Map<M, Int>>,
+  records: [Record<M, P>],
+) -> Bool {
+  (every record in records {
+    amounts.get(record.period) is some(members) and members.get(record.member) == record.amount
+  })
+    and (every period: P, member: M {
+      if amounts.get(period) is some(members) and members.has(member) {
+        any record in records { record.member == member and record.period == period }
+      }
+    })
+    and every period: P {
+      sum_in(records, period)
+        == if amounts.get(period) is some(members) { members.values().sum() } else { 0 }
+    }
 }
