@@ -36,9 +36,17 @@ pub IndexOverflow is Shown {
 // The index since its latest base. Its level is exactly `total * numerator / denominator`, so
 // rounding errors never add up. `total` is kept out of the fraction, which then only has to grow
 // when the comparable members change.
-pub type Chain<P: Period> { base: P, total: Int, numerator: big.Integer, denominator: big.Integer }
+pub type Chain<P: Period> {
+  pub readonly base: P,
+  total: Int,
+  numerator: big.Integer,
+  denominator: big.Integer,
+}
+  claim @denominator.value() > 0 and @numerator.value() > 0 and @total >= 0
 
 pub fn Chain.new(base: P) -> Chain<P> {
+  claim result.base == base and result.is_at_base_level()
+
   Chain {
     base,
     total: base_level,
@@ -50,6 +58,31 @@ pub fn Chain.new(base: P) -> Chain<P> {
 // Links the next change, or else starts again from its later period.
 pub fn Chain.advance<P: Period, M: Owned>(edit self, split: Comparison<M, P>) -> Point<P>
     fails IndexOverflow {
+  spec comparable = split.continuing
+
+  claim if succeeds { result.period == split.to and result.base == @base }
+  claim if comparable.members.is_empty() { succeeds }
+  claim if succeeds {
+    (result.reading is :broken(:no_comparable_members)) == comparable.members.is_empty()
+  }
+
+  claim if succeeds {
+    (result.reading is :linked(_))
+      == (not comparable.members.is_empty()
+        and comparable.before > 0
+        and comparable.after >= 0
+        and old @total > 0)
+  }
+
+  // Only the comparable totals move the level, and nothing of it is kept past a break.
+  claim if succeeds {
+    if result.reading is :linked(_) {
+      @base == old @base and @is_scaled(old self, comparable.before, comparable.after)
+    } else {
+      @base == split.to and @is_at_base_level()
+    }
+  }
+
   if reason_to_break(split.continuing, is_at_zero: @total == 0) is some(reason) {
     self = Chain.new(split.to)
     return Point { period: split.to, base: @base, reading: :broken(reason) }
@@ -69,10 +102,23 @@ fn reason_to_break<M: Owned>(comparable: Part<M>, is_at_zero: Bool) -> Break? {
 
 // Multiplies the level by `after / before`.
 fn Chain.link(edit self, before: Int, after: Int) {
+  proved require before > 0 and after >= 0 and @total > 0
+  claim @base == old @base and @is_scaled(old self, before, after)
+
   if before != @total {
     @numerator = @numerator.mul_int(@total)
     @denominator = @denominator.mul_int(before)
   }
 
   @total = after
+}
+
+pub spec fn Chain.is_at_base_level(self) -> Bool {
+  @total * @numerator.value() == 100 * @denominator.value()
+}
+
+// This level is the earlier one times `after / before`, with the fractions multiplied out.
+pub spec fn Chain.is_scaled(self, earlier: Chain<P>, before: Int, after: Int) -> Bool {
+  @total * @numerator.value() * earlier.denominator.value() * before
+    == earlier.total * earlier.numerator.value() * @denominator.value() * after
 }

@@ -185,6 +185,11 @@ pub fn Panel.periods(self) -> List<P> { period.timeline(@amounts.keys()) }
 
 // Compares each of `periods()` with the one before it.
 pub fn Panel.changes(self) -> List<Comparison<M, P>> {
+  claim result.size == max(@periods().size - 1, 0)
+  claim every at, split in result {
+    identical(split, @compare(@periods()[at], @periods()[at + 1]))
+  }
+
   periods = @periods()
   var changes = List<Comparison<M, P>>()
   for at in 1..periods.size { changes.push(@compare(periods[at - 1], periods[at])) }
@@ -193,11 +198,23 @@ pub fn Panel.changes(self) -> List<Comparison<M, P>> {
 
 // Chains the continuing members' changes into an index, with a point for each of `periods()`.
 pub fn Panel.index(self) -> List<Point<P>> fails IndexOverflow {
+  claim if succeeds {
+    result.size == @periods().size and every at, point in result { point.period == @periods()[at] }
+  }
+
+  claim if succeeds {
+    every at in 1..result.size { @breaks_rightly(result[at - 1], result[at]) }
+  }
+
   periods = @periods()
   first = periods.first() else return []
   var chain = index.Chain.new(first)
   var points: List<Point<P>> = [Point { period: first, base: first, reading: :start }]
   for at in 1..periods.size {
+    invariant points.size == at and chain.base == points[at - 1].base
+    invariant every done in 0..at { points[done].period == periods[done] }
+    invariant every done in 1..at { @breaks_rightly(points[done - 1], points[done]) }
+
     points.push(chain.advance(@compare(periods[at - 1], periods[at])))
   }
 
@@ -209,4 +226,12 @@ pub spec fn Panel.subtotal(self, side: P, from: P, to: P, standing: Standing) ->
   members = @amounts.get(side) else return 0
   members.entry_list()
     .sum(entry => if @standing(entry.key, from, to) == standing { entry.value } else { 0 })
+}
+
+// A point shows that nobody is comparable just when that's so, and it keeps the base of the point
+// before only if it's linked to it.
+pub spec fn Panel.breaks_rightly(self, earlier: Point<P>, point: Point<P>) -> Bool {
+  (point.reading is :broken(:no_comparable_members))
+      == @compare(earlier.period, point.period).continuing.members.is_empty()
+    and point.base == if point.reading is :linked(_) { earlier.base } else { point.period }
 }
