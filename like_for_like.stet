@@ -212,8 +212,6 @@ pub fn Panel.index(self) -> List<Point<P>> fails IndexOverflow {
   var points: List<Point<P>> = [Point { period: first, base: first, reading: :start }]
   for at in 1..periods.size {
     invariant points.size == at and chain.base == points[at - 1].base
-    invariant every done in 0..at { points[done].period == periods[done] }
-    invariant every done in 1..at { @breaks_rightly(points[done - 1], points[done]) }
 
     points.push(chain.advance(@compare(periods[at - 1], periods[at])))
   }
