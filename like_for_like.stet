@@ -120,11 +120,18 @@ fn Panel.has_waited(self, member: M, number: Int) -> Bool {
   first == @start or i128(number) - first >= @wait
 }
 
-// Splits the change between any two periods, such as a month and the same month a year later.
+// Splits the change between any two periods, such as a month and the same month a year later. A
+// period with no records has no members. A newcomer's wait has to be over by the earlier period.
 pub fn Panel.compare(self, from: P, to: P) -> Comparison<M, P> {
   claim result.from == from and result.to == to
   claim result.before == @total(from) and result.after == @total(to)
   claim result.adds_up()
+  claim result.change() == @total(to) - @total(from)
+  claim result.change()
+    == result.continuing.change()
+      + result.arrivals.change()
+      + result.departures.change()
+      + result.exclusions.change()
 
   // One standing decides both where a member is listed and where each of its amounts goes.
   claim every standing: Standing, member: M {
