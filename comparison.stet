@@ -36,8 +36,31 @@ pub fn Comparison.change(self) -> Int { @after - @before }
 // The like-for-like growth, as a percentage. It's none unless the continuing members start from a
 // positive total, so it's none if nobody is comparable.
 pub fn Comparison.growth_percent(self) -> F64? {
+  spec before = @continuing.before
+  spec after = @continuing.after
+
+  claim (result is not none) == (before > 0)
+  claim if result is some(percent) {
+    identical(percent, 100.0 * F64(after - before) / F64(before))
+  }
+
+  // Rounding never hides a change, or shows a rise as a fall.
+  claim if result is some(percent) {
+    if after > before {
+      percent > 0.0
+    } else if after < before {
+      percent < 0.0
+    } else {
+      percent == 0.0
+    }
+  }
+
   if @continuing.before <= 0 { return none }
-  100.0 * F64(@continuing.change()) / F64(@continuing.before)
+  change = @continuing.change()
+  prove 1.0 <= F64(before) <= 1e19
+  prove if after > before { 1.0 <= F64(after - before) <= 1e19 }
+  prove if after < before { -1e19 <= F64(after - before) <= -1.0 }
+  100.0 * F64(change) / F64(@continuing.before)
 }
 
 pub fn Comparison.part(self, standing: Standing) -> edit Part<M> {

@@ -121,6 +121,22 @@ test "growth is that of the continuing members alone" {
   expect panel.compare(1, 2).growth_percent() == -2.5
 }
 
+test "a newcomer that's still waiting is no part of the growth" {
+  rows = [("old", 1, 1), ("old", 2, 200), ("old", 3, 210), ("new", 2, 50), ("new", 3, 290)]
+  expect panel_of(rows, wait: 1).compare(2, 3).growth_percent() == 5.0
+  expect panel_of(rows, wait: 0).compare(2, 3).growth_percent() == 100.0
+}
+
+test "a fall to zero or below has a growth figure" {
+  expect panel_of([("a", 1, 8), ("a", 2, 0)]).compare(1, 2).growth_percent() == -100.0
+  expect panel_of([("a", 1, 8), ("a", 2, -4)]).compare(1, 2).growth_percent() == -150.0
+}
+
+test "a change of one unit in the largest total still shows as growth" {
+  split = panel_of([("a", 1, max_volume - 1), ("a", 2, max_volume)]).compare(1, 2)
+  expect split.growth_percent() is some(percent) and 2.16e-17 < percent < 2.17e-17
+}
+
 test "there's no growth figure without a positive total to start from" {
   expect panel_of([("a", 1, 5), ("b", 2, 5)]).compare(1, 2).growth_percent() is none
   expect panel_of([("a", 1, each(0, -5)), ("a", 2, 5)]).compare(1, 2).growth_percent() is none

@@ -42,6 +42,13 @@ fn model_side(
   )
 }
 
+fn model_growth(rows: [Row], wait: Int, pair: (Int, Int)) -> F64? {
+  before = model_side(rows, wait, pair, pair.0, :continuing).sum(row => row.amount)
+  after = model_side(rows, wait, pair, pair.1, :continuing).sum(row => row.amount)
+  if before <= 0 { return none }
+  big.Integer.from_int(100 * (after - before)).divide_to_float(big.Integer.from_int(before))
+}
+
 fn model_periods(rows: [Row]) -> List<Int> {
   var periods = List<Int>()
   for period in 0..7 {
@@ -94,6 +101,7 @@ fn expect_same_as_model(rows: [Row], wait: Wait) {
       expect split.before == rows.filter(row => row.period == from).sum(row => row.amount)
       expect split.after == rows.filter(row => row.period == to).sum(row => row.amount)
       expect Standing.all.sum(standing => split.part(standing).change()) == split.change()
+      expect split.growth_percent() == model_growth(rows, wait, (from, to))
       for standing in Standing.all {
         before = model_side(rows, wait, (from, to), from, standing)
         after = model_side(rows, wait, (from, to), to, standing)
