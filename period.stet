@@ -41,3 +41,26 @@ pub fn timeline<P: Period>(recorded: [P]) -> List<P> {
 
   periods
 }
+
+// What a type has to keep to for any two of its periods: they don't share a number, and `next` goes
+// up by one for as long as there's a later period.
+pub spec fn is_numbered_rightly<P: Period>(a: P, b: P) -> Bool {
+  (a.number() == b.number()) == (a == b)
+    and if a.next() is some(next) {
+      next.number() == a.number() + 1
+    } else {
+      b.number() <= a.number()
+    }
+}
+
+pub proof fn ints_are_numbered_in_order(a: Int, b: Int) {
+  claim is_numbered_rightly(a, b) and (a.number() < b.number()) == (a < b)
+}
+
+pub proof fn days_are_numbered_in_order(a: time.Date, b: time.Date) {
+  claim is_numbered_rightly(a, b) and (a.number() < b.number()) == (a < b)
+}
+
+pub proof fn months_are_numbered_in_order(a: time.YearMonth, b: time.YearMonth) {
+  claim is_numbered_rightly(a, b) and (a.number() < b.number()) == (a < b)
+}
