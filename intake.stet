@@ -119,6 +119,11 @@ pub spec fn holds_exactly<M: Key + Copy + Owned, P: Period>(
         any record in records { record.member == member and record.period == period }
       }
     })
+    and (every period: P {
+      if amounts.has(period) {
+        any record in records { record.period == period }
+      }
+    })
     and every period: P {
       sum_in(records, period)
         == if amounts.get(period) is some(members) { members.values().sum() } else { 0 }

@@ -6,7 +6,7 @@ pub module
 import ./comparison { Entry }
 import ./index
 import ./intake { has_duplicate, sum_in, volume }
-import ./period
+import ./period { is_timeline, is_well_numbered }
 
 pub trait Period = period.Period
 pub type Record<M: Key + Copy + Owned, P: Period> = intake.Record<M, P>
@@ -58,6 +58,12 @@ pub fn Panel.new(records: [Record<M, P>], wait: Size) -> Panel<M, P> fails Probl
 
   claim if succeeds {
     every period: P { result.total(period) == sum_in(records, period) }
+  }
+
+  claim if succeeds {
+    every period: P {
+      result.recorded_periods().has(period) == any record in records { record.period == period }
+    }
   }
 
   // A member's wait is over just when one of its records is old enough, or is among the earliest.
@@ -188,7 +194,11 @@ fn Panel.entries(self, side: P, from: P, to: P) -> List<Entry<M>> {
 
 // The periods from the earliest record to the latest, in order. A run of periods that have no
 // records is listed once, as the first of them.
-pub fn Panel.periods(self) -> List<P> { period.timeline(@amounts.keys()) }
+pub fn Panel.periods(self) -> List<P> {
+  claim if is_well_numbered<P>() { is_timeline(result, @recorded_periods()) }
+
+  period.timeline(@amounts.keys())
+}
 
 // Compares each of `periods()` with the one before it.
 pub fn Panel.changes(self) -> List<Comparison<M, P>> {
@@ -213,6 +223,15 @@ pub fn Panel.index(self) -> List<Point<P>> fails IndexOverflow {
     every at in 1..result.size { @breaks_rightly(result[at - 1], result[at]) }
   }
 
+  // No link jumps a gap in the records.
+  claim if succeeds and is_well_numbered<P>() {
+    every at in 1..result.size {
+      if result[at].reading is :linked(_) {
+        result[at].period.number() == result[at - 1].period.number() + 1
+      }
+    }
+  }
+
   periods = @periods()
   first = periods.first() else return []
   var chain = index.Chain.new(first)
@@ -225,6 +244,9 @@ pub fn Panel.index(self) -> List<Point<P>> fails IndexOverflow {
 
   points
 }
+
+// The periods that have at least one record.
+pub spec fn Panel.recorded_periods(self) -> [P] { @amounts.keys() }
 
 // What the members that have one standing between `from` and `to` recorded in the period `side`.
 pub spec fn Panel.subtotal(self, side: P, from: P, to: P, standing: Standing) -> Int {

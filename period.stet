@@ -30,9 +30,48 @@ pub time.YearMonth is Period {
 // Puts distinct periods in order, and adds the first period of each gap between them. That's enough
 // to stop a comparison from jumping the gap, and one mistyped year can't add millions of periods.
 pub fn timeline<P: Period>(recorded: [P]) -> List<P> {
+  spec is_fit = is_well_numbered<P>() and every i in 0..recorded.size {
+    every j in 0..i { recorded[i] != recorded[j] }
+  }
+
+  claim if is_fit { is_timeline(result, recorded) }
+
+  sorted = recorded.sorted_by(item => item.number())
+  prove every period in recorded { sorted.has(period) }
+  prove every period in sorted { recorded.has(period) }
+  prove if is_fit {
+    every i in 0..sorted.size {
+      every j in 0..i { sorted[i] != sorted[j] }
+    }
+  }
+
+  prove if is_fit {
+    every i in 0..sorted.size {
+      every j in 0..i { sorted[j].number() < sorted[i].number() }
+    }
+  }
+
   var periods = List<P>()
-  for period in recorded.sorted_by(item => item.number()) {
+  for done, period in sorted {
+    invariant if done == 0 { periods.is_empty() } else { periods.last() == sorted[done - 1] }
+    invariant every earlier in sorted[..done] { periods.has(earlier) }
+    invariant if is_fit {
+      every at in 1..periods.size { periods[at - 1].number() < periods[at].number() }
+    }
+
+    invariant if is_fit {
+      every at in 1..periods.size {
+        if recorded.has(periods[at - 1]) { periods[at].number() == periods[at - 1].number() + 1 }
+      }
+    }
+
+    invariant every at, listed in periods {
+      recorded.has(listed) or (0 < at < periods.size - 1 and recorded.has(periods[at - 1]))
+    }
+
     if periods.last() is some(last) and last.next() is some(next) and next != period {
+      prove if is_fit { last.number() < next.number() < period.number() }
+      prove if is_fit { not sorted.has(next) }
       periods.push(next)
     }
 
@@ -42,25 +81,40 @@ pub fn timeline<P: Period>(recorded: [P]) -> List<P> {
   periods
 }
 
-// What a type has to keep to for any two of its periods: they don't share a number, and `next` goes
-// up by one for as long as there's a later period.
-pub spec fn is_numbered_rightly<P: Period>(a: P, b: P) -> Bool {
-  (a.number() == b.number()) == (a == b)
-    and if a.next() is some(next) {
-      next.number() == a.number() + 1
-    } else {
-      b.number() <= a.number()
+// The periods are in order, and have each recorded one. That's followed by the very next period, if
+// by any. Any other period stands for a gap, so it lies between two recorded ones.
+pub spec fn is_timeline<P: Period>(periods: [P], recorded: [P]) -> Bool {
+  (every period in recorded { periods.has(period) })
+    and (every at in 1..periods.size { periods[at - 1].number() < periods[at].number() })
+    and (every at in 1..periods.size {
+      if recorded.has(periods[at - 1]) { periods[at].number() == periods[at - 1].number() + 1 }
+    })
+    and every at, period in periods {
+      recorded.has(period) or (0 < at < periods.size - 1 and recorded.has(periods[at - 1]))
     }
 }
 
+// What a type of period has to keep to: no two share a number, and `next` goes up by one for as
+// long as there's a later period.
+pub spec fn is_well_numbered<P: Period>() -> Bool {
+  every a: P, b: P {
+    (a.number() == b.number()) == (a == b)
+      and if a.next() is some(next) {
+        next.number() == a.number() + 1
+      } else {
+        b.number() <= a.number()
+      }
+  }
+}
+
 pub proof fn ints_are_numbered_in_order(a: Int, b: Int) {
-  claim is_numbered_rightly(a, b) and (a.number() < b.number()) == (a < b)
+  claim is_well_numbered<Int>() and (a.number() < b.number()) == (a < b)
 }
 
 pub proof fn days_are_numbered_in_order(a: time.Date, b: time.Date) {
-  claim is_numbered_rightly(a, b) and (a.number() < b.number()) == (a < b)
+  claim is_well_numbered<time.Date>() and (a.number() < b.number()) == (a < b)
 }
 
 pub proof fn months_are_numbered_in_order(a: time.YearMonth, b: time.YearMonth) {
-  claim is_numbered_rightly(a, b) and (a.number() < b.number()) == (a < b)
+  claim is_well_numbered<time.YearMonth>() and (a.number() < b.number()) == (a < b)
 }

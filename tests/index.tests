@@ -1,4 +1,5 @@
 import like_for_like { IndexOverflow, Panel, Point, Reading, Record, max_volume }
+import time
 
 // Each row is a member, and has its amount for each period from 0 on.
 fn index_of(rows: [List<Int?>], wait: Size = 0) -> List<Point<Int>> {
@@ -49,6 +50,14 @@ test "members that are still waiting make no link" {
 test "a period with no records breaks the index on both sides" {
   nobody = Reading.broken(:no_comparable_members)
   expect readings([[10, none, 20, 30]]) == [:start, nobody, nobody, :linked(150.0)]
+}
+
+test "a missing month breaks the index, but the turn of the year doesn't" {
+  months = [(2026, 12), (2027, 1), (2027, 3)].map(((year, month)) => time.YearMonth { year, month })
+  points = Panel.new(months.map(period => Record { member: 1, period, amount: 5 }), wait: 0).index()
+  nobody = Reading.broken(:no_comparable_members)
+  expect points.map(point => "{point.period}") == ["2026-12", "2027-01", "2027-02", "2027-03"]
+  expect points.map(point => point.reading) == [:start, :linked(100.0), nobody, nobody]
 }
 
 test "a dry month takes the index to zero, and it starts again with the rain" {
