@@ -41,17 +41,24 @@ pub type Chain<P: Period> {
   total: Int,
   numerator: big.Integer,
   denominator: big.Integer,
+
+  // The same level as a plain product of the links, which only proofs see.
+  pub readonly level: ProofOnly<Fraction>,
 }
   claim @denominator.value() > 0 and @numerator.value() > 0 and @total >= 0
+  claim @level.bottom > 0 and @level.equals(@total * @numerator.value(), @denominator.value())
+  claim (@level.top == 0) == (@total == 0)
 
 pub fn Chain.new(base: P) -> Chain<P> {
   claim result.base == base and result.is_at_base_level()
+  claim result.level == Fraction { top: 100, bottom: 1 }
 
   Chain {
     base,
     total: base_level,
     numerator: big.Integer.from_int(1),
     denominator: big.Integer.from_int(1),
+    level: proof_only(Fraction { top: base_level, bottom: 1 }),
   }
 }
 
@@ -83,6 +90,23 @@ pub fn Chain.advance<P: Period, M: Owned>(edit self, split: Comparison<M, P>) ->
     }
   }
 
+  // The reading is the reason to break if there's one, or else the exact level, rounded once.
+  spec scaled = (old @level).times(comparable.after, comparable.before)
+  claim match (old @level).break_for(
+    comparable.members.is_empty(),
+    comparable.before,
+    comparable.after,
+  ) {
+    some(reason) => succeeds
+      and result.reading == :broken(reason)
+      and @level == Fraction { top: 100, bottom: 1 }
+    none => if succeeds {
+      result.reading is :linked(level) and scaled.rounds_to(level) and @level == scaled
+    } else {
+      scaled.rounds_to(none)
+    }
+  }
+
   if reason_to_break(split.continuing, is_at_zero: @total == 0) is some(reason) {
     self = Chain.new(split.to)
     return Point { period: split.to, base: @base, reading: :broken(reason) }
@@ -104,6 +128,7 @@ fn reason_to_break<M: Owned>(comparable: Part<M>, is_at_zero: Bool) -> Break? {
 fn Chain.link(edit self, before: Int, after: Int) {
   proved require before > 0 and after >= 0 and @total > 0
   claim @base == old @base and @is_scaled(old self, before, after)
+  claim @level == (old @level).times(after, before)
 
   if before != @total {
     @numerator = @numerator.mul_int(@total)
@@ -111,6 +136,7 @@ fn Chain.link(edit self, before: Int, after: Int) {
   }
 
   @total = after
+  @level = proof_only(@level.times(after, before))
 }
 
 pub spec fn Chain.is_at_base_level(self) -> Bool {
@@ -121,4 +147,31 @@ pub spec fn Chain.is_at_base_level(self) -> Bool {
 pub spec fn Chain.is_scaled(self, earlier: Chain<P>, before: Int, after: Int) -> Bool {
   @total * @numerator.value() * earlier.denominator.value() * before
     == earlier.total * earlier.numerator.value() * @denominator.value() * after
+}
+
+// An exact level, for claims.
+pub spec data Fraction { top: Int, bottom: Int }
+
+pub spec fn Fraction.equals(self, top: Int, bottom: Int) -> Bool { @top * bottom == top * @bottom }
+
+pub spec fn Fraction.times(self, top: Int, bottom: Int) -> Fraction {
+  Fraction { top: @top * top, bottom: @bottom * bottom }
+}
+
+// Why an index at this level can't be linked by comparable members that have these totals.
+pub spec fn Fraction.break_for(self, is_empty: Bool, before: Int, after: Int) -> Break? {
+  if is_empty { return :no_comparable_members }
+  if min(before, after) < 0 { return :negative_total }
+  if before == 0 { return :growth_from_zero }
+  if @top == 0 { :index_at_zero } else { none }
+}
+
+// `divide_to_float` gives this for two numbers in this ratio. That's the nearest F64, or none if
+// it's too large for one.
+pub spec fn Fraction.rounds_to(self, rounded: F64?) -> Bool {
+  any top: big.Integer, bottom: big.Integer {
+    bottom.value() > 0
+      and @equals(top.value(), bottom.value())
+      and identical(top.divide_to_float(bottom), rounded)
+  }
 }

@@ -4,7 +4,7 @@
 pub module
 
 import ./comparison { Entry }
-import ./index
+import ./index { Fraction }
 import ./intake { has_duplicate, sum_in, volume }
 import ./period { is_timeline, is_well_numbered }
 
@@ -223,6 +223,19 @@ pub fn Panel.index(self) -> List<Point<P>> fails IndexOverflow {
     every at in 1..result.size { @breaks_rightly(result[at - 1], result[at]) }
   }
 
+  claim if succeeds and result.first() is some(point) {
+    point.reading is :start and point.base == point.period
+  }
+
+  // Every reading follows from what the comparable members recorded, and from nothing else.
+  claim if succeeds {
+    every at in 1..result.size { @reads_rightly(@periods(), at, result[at].reading) }
+  }
+
+  claim if fails {
+    any at in 1..@periods().size { @exact_level(@periods(), at).rounds_to(none) }
+  }
+
   // No link jumps a gap in the records.
   claim if succeeds and is_well_numbered<P>() {
     every at in 1..result.size {
@@ -238,8 +251,34 @@ pub fn Panel.index(self) -> List<Point<P>> fails IndexOverflow {
   var points: List<Point<P>> = [Point { period: first, base: first, reading: :start }]
   for at in 1..periods.size {
     invariant points.size == at and chain.base == points[at - 1].base
+    invariant chain.level == @exact_level(periods, at - 1)
+    invariant every done in 1..at { @reads_rightly(periods, done, points[done].reading) }
 
-    points.push(chain.advance(@compare(periods[at - 1], periods[at])))
+    (from, to) = (periods[at - 1], periods[at])
+    split = @compare(from, to)
+    spec comparable = split.continuing
+    prove identical(split.part(:continuing), comparable)
+    prove comparable.before == @subtotal(from, from, to, :continuing)
+    prove comparable.after == @subtotal(to, from, to, :continuing)
+    prove every member: M {
+      comparable.members.has(member) == (@standing(member, from, to) == :continuing)
+    }
+
+    prove if not comparable.members.is_empty() {
+      @standing(comparable.members[0], from, to) == :continuing
+    }
+
+    prove comparable.members.is_empty()
+      == every member: M { @standing(member, from, to) != :continuing }
+    prove @break_between(from, to, chain.level)
+      == chain.level.break_for(comparable.members.is_empty(), comparable.before, comparable.after)
+    prove if @break_between(from, to, chain.level) is none {
+      @exact_level(periods, at) == chain.level.times(comparable.after, comparable.before)
+    }
+
+    point = chain.advance(split)
+    prove @reads_rightly(periods, at, point.reading)
+    points.push(point)
   }
 
   points
@@ -261,4 +300,34 @@ pub spec fn Panel.breaks_rightly(self, earlier: Point<P>, point: Point<P>) -> Bo
   (point.reading is :broken(:no_comparable_members))
       == @compare(earlier.period, point.period).continuing.members.is_empty()
     and point.base == if point.reading is :linked(_) { earlier.base } else { point.period }
+}
+
+// The index at `periods[at]`, before it's rounded. It's the base level times the comparable
+// members' ratio in each link since the last break.
+spec fn Panel.exact_level(self, periods: [P], at: Int) -> Fraction {
+  claim result.top >= 0 and result.bottom > 0
+
+  if not (1 <= at < periods.size) { return Fraction { top: 100, bottom: 1 } }
+  (from, to) = (periods[at - 1], periods[at])
+  earlier = @exact_level(periods, at - 1)
+  if @break_between(from, to, earlier) is not none { return Fraction { top: 100, bottom: 1 } }
+  earlier.times(@subtotal(to, from, to, :continuing), @subtotal(from, from, to, :continuing))
+}
+
+// Why an index that stands at `level` in the period `from` can't be linked to `to`.
+spec fn Panel.break_between(self, from: P, to: P, level: Fraction) -> Break? {
+  level.break_for(
+    is_empty: every member: M { @standing(member, from, to) != :continuing },
+    before: @subtotal(from, from, to, :continuing),
+    after: @subtotal(to, from, to, :continuing),
+  )
+}
+
+// The reading at `periods[at]` is the reason to break if there's one, or else the level, rounded.
+spec fn Panel.reads_rightly(self, periods: [P], at: Int, reading: Reading) -> Bool {
+  if not (1 <= at < periods.size) { return false }
+  match @break_between(periods[at - 1], periods[at], @exact_level(periods, at - 1)) {
+    some(reason) => reading is :broken(given) and given == reason
+    none => reading is :linked(level) and @exact_level(periods, at).rounds_to(level)
+  }
 }

@@ -102,3 +102,14 @@ test "an index too large for a float is a failure" {
   expect readings(relay(16))[16] is :linked(level) and 4.1e300 < level < 4.2e300
   expect readings(relay(17)) fails IndexOverflow {}
 }
+
+test "an index too small for a float reads 0, but isn't at zero and can recover" {
+  falls =
+    List.filled_by(18, first => List.filled<Int?>(first, none) + [some(max_volume - 1), some(1)])
+  rises = relay(18).map(row => List.filled<Int?>(19, none) + row)
+
+  // This member carries the index from the last fall to the first rise.
+  bridge = List.filled<Int?>(18, none) + [some(1), some(1)]
+  levels = readings(falls + [bridge] + rises)
+  expect levels[18] == :linked(0.0) and levels[37] == :linked(100.0)
+}
