@@ -1,5 +1,6 @@
 // The change between two periods, split by where each member stands.
 
+import ./intake { max_volume, sum_stays_within_volume }
 import ./period { Period }
 
 // Where a member stands between two periods. Only a continuing member is comparable.
@@ -57,10 +58,16 @@ pub fn Comparison.growth_percent(self) -> F64? {
 
   if @continuing.before <= 0 { return none }
   change = @continuing.change()
-  prove 1.0 <= F64(before) <= 1e19
-  prove if after > before { 1.0 <= F64(after - before) <= 1e19 }
-  prove if after < before { -1e19 <= F64(after - before) <= -1.0 }
+  proof float_keeps_sign(before)
+  proof float_keeps_sign(change)
   100.0 * F64(change) / F64(@continuing.before)
+}
+
+proof fn float_keeps_sign(number: Int) {
+  require Int.min_value() <= number <= Int.max_value()
+
+  claim if number > 0 { 1.0 <= F64(number) <= 1e19 }
+  claim if number < 0 { -1e19 <= F64(number) <= -1.0 }
 }
 
 pub fn Comparison.part(self, standing: Standing) -> edit Part<M> {
@@ -80,14 +87,31 @@ pub spec fn Comparison.adds_up(self) -> Bool {
     and @departures.after == 0
 }
 
+// No total is past max_volume, so every change fits in an Int.
+pub spec fn Comparison.is_within_limit(self) -> Bool {
+  -max_volume <= @before <= max_volume
+    and -max_volume <= @after <= max_volume
+    and @continuing.is_within_limit()
+    and @arrivals.is_within_limit()
+    and @departures.is_within_limit()
+    and @exclusions.is_within_limit()
+}
+
+pub spec fn Part.is_within_limit(self) -> Bool {
+  -max_volume <= @before <= max_volume and -max_volume <= @after <= max_volume
+}
+
 // One member's amount on one side of a comparison.
 pub data Entry<M: Owned> { member: M, amount: Int, standing: Standing }
 
-pub fn gather<M: Key + Copy + Owned>(
+internal fn gather<M: Key + Copy + Owned>(
   before: [Entry<M>],
   after: [Entry<M>],
   standing: Standing,
 ) -> Part<M> {
+  proved require volume_of(before) <= max_volume and volume_of(after) <= max_volume
+  claim never panics
+  claim result.is_within_limit()
   claim result.before == sum_of(before, standing) and result.after == sum_of(after, standing)
   claim every member: M {
     result.members.has(member) == any entry in (if standing == :arrival { after } else { before }) {
@@ -95,6 +119,16 @@ pub fn gather<M: Key + Copy + Owned>(
     }
   }
 
+  proof sum_stays_within_volume(
+    before,
+    entry => if entry.standing == standing { entry.amount } else { 0 },
+    entry => max(entry.amount, -entry.amount),
+  )
+  proof sum_stays_within_volume(
+    after,
+    entry => if entry.standing == standing { entry.amount } else { 0 },
+    entry => max(entry.amount, -entry.amount),
+  )
   listed = if standing == :arrival { after } else { before }
   Part {
     members: listed.filter_map(entry => if entry.standing == standing {
@@ -109,6 +143,10 @@ pub fn gather<M: Key + Copy + Owned>(
 
 pub spec fn sum_of<M: Owned>(entries: [Entry<M>], standing: Standing) -> Int {
   entries.sum(entry => if entry.standing == standing { entry.amount } else { 0 })
+}
+
+pub spec fn volume_of<M: Owned>(entries: [Entry<M>]) -> Int {
+  entries.sum(entry => max(entry.amount, -entry.amount))
 }
 
 pub proof fn standings_share_the_sum<M: Owned>(entries: [Entry<M>]) {

@@ -35,10 +35,18 @@ pub fn amounts_by_period<M: Key + Copy + Owned, P: Period>(
     == (has_duplicate(records)
       or any record in records { volume(records, record.period) > max_volume })
   claim if succeeds { holds_exactly(result, records) }
+  claim if succeeds {
+    every _, members in result { volume_of(members) <= max_volume }
+  }
 
   var amounts = Map<P, Map<M, Int>>(), volumes = Map<P, i128>()
   for at, record in records {
     invariant holds_exactly(amounts, records[..at])
+    invariant every period: P {
+      (volumes.get(period) else 0)
+        == if amounts.get(period) is some(members) { volume_of(members) } else { 0 }
+    }
+
     invariant not has_duplicate(records[..at])
     invariant every period: P {
       (volumes.get(period) else 0) == volume(records[..at], period)
@@ -96,6 +104,23 @@ pub spec fn volume<M: Key + Copy + Owned, P: Period>(records: [Record<M, P>], pe
   } else {
     0
   })
+}
+
+// One period's amounts, added up without their signs.
+pub spec fn volume_of<M: Key + Copy + Owned>(members: Map<M, Int>) -> Int {
+  members.values().sum(amount => max(amount, -amount))
+}
+
+// A sum stays within its volume at every step, however its signs fall, and whichever amounts it
+// leaves out.
+pub proof fn sum_stays_within_volume<T: Exact>(items: [T], term: fn(T) -> Int, size: fn(T) -> Int) {
+  require every item in items { -size(item) <= term(item) <= size(item) }
+
+  claim every count in 0..=items.size {
+    -items.sum(size) <= items[..count].sum(term) <= items.sum(size)
+  }
+
+  claim -items.sum(size) <= items.sum(term) <= items.sum(size)
 }
 
 pub spec fn has_duplicate<M: Key + Copy + Owned, P: Period>(records: [Record<M, P>]) -> Bool {

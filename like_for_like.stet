@@ -5,7 +5,7 @@ pub module
 
 import ./comparison { Entry }
 import ./index { Fraction }
-import ./intake { has_duplicate, sum_in, volume }
+import ./intake { has_duplicate, sum_in, volume, volume_of }
 import ./period { is_timeline, is_well_numbered }
 
 pub trait Period = period.Period
@@ -34,11 +34,14 @@ pub type Panel<M: Key + Copy + Owned, P: Period> {
   start: Int?,
   first_seen: Map<M, Int>,
 }
+  // This is what keeps every sum, and the difference between any two, inside an Int.
+  claim every _, members in @amounts { volume_of(members) <= max_volume }
 
 // The records can be in any order. A newcomer sits out `wait` periods, counting from its first
 // record, so with a wait of 1 its opening period is never compared with a later one. The members of
 // the earliest period aren't newcomers.
 pub fn Panel.new(records: [Record<M, P>], wait: Size) -> Panel<M, P> fails Problem {
+  claim never panics
   claim fails
     == (has_duplicate(records)
       or any record in records { volume(records, record.period) > max_volume })
@@ -90,7 +93,15 @@ pub fn Panel.amount(self, member: M, period: P) -> Int? {
 
 // The sum of all of a period's records, which is 0 if it has none.
 pub fn Panel.total(self, period: P) -> Int {
+  claim never panics
+  claim -max_volume <= result <= max_volume
+
   members = @amounts.get(period) else return 0
+  proof intake.sum_stays_within_volume(
+    members.values(),
+    amount => amount,
+    amount => max(amount, -amount),
+  )
   members.values().sum()
 }
 
@@ -129,9 +140,11 @@ fn Panel.has_waited(self, member: M, number: Int) -> Bool {
 // Splits the change between any two periods, such as a month and the same month a year later. A
 // period with no records has no members. A newcomer's wait has to be over by the earlier period.
 pub fn Panel.compare(self, from: P, to: P) -> Comparison<M, P> {
+  claim never panics
   claim result.from == from and result.to == to
   claim result.before == @total(from) and result.after == @total(to)
   claim result.adds_up()
+  claim result.is_within_limit()
   claim result.change() == @total(to) - @total(from)
   claim result.change()
     == result.continuing.change()
@@ -169,6 +182,7 @@ pub fn Panel.compare(self, from: P, to: P) -> Comparison<M, P> {
 fn Panel.entries(self, side: P, from: P, to: P) -> List<Entry<M>> {
   proved require side == from or side == to
   claim result.sum(entry => entry.amount) == @total(side)
+  claim comparison.volume_of(result) <= max_volume
   claim every entry in result {
     @amount(entry.member, side) == entry.amount
       and @standing(entry.member, from, to) == entry.standing
@@ -202,6 +216,8 @@ pub fn Panel.periods(self) -> List<P> {
 
 // Compares each of `periods()` with the one before it.
 pub fn Panel.changes(self) -> List<Comparison<M, P>> {
+  claim never panics
+  claim every split in result { split.is_within_limit() }
   claim result.size == max(@periods().size - 1, 0)
   claim every at, split in result {
     identical(split, @compare(@periods()[at], @periods()[at + 1]))
@@ -215,6 +231,8 @@ pub fn Panel.changes(self) -> List<Comparison<M, P>> {
 
 // Chains the continuing members' changes into an index, with a point for each of `periods()`.
 pub fn Panel.index(self) -> List<Point<P>> fails IndexOverflow {
+  // The long division in `big` is recursive.
+  claim never panics except ["deep recursion"]
   claim if succeeds {
     result.size == @periods().size and every at, point in result { point.period == @periods()[at] }
   }

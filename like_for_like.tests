@@ -116,6 +116,14 @@ test "the largest swing, between the most distant periods, doesn't overflow" {
   expect split.change() == -2 * max_volume and split.continuing.change() == split.change()
 }
 
+test "parts that swing in opposite directions at the limit don't overflow" {
+  half = max_volume / 2
+  rows = [("a", 1, half), ("gone", 1, -half), ("a", 2, -half), ("new", 2, half)]
+  split = panel_of(rows).compare(1, 2)
+  expect split.change() == 0 and split.growth_percent() == -200.0
+  expect Standing.all.map(standing => split.part(standing).change()) == [-2 * half, half, half, 0]
+}
+
 test "growth is that of the continuing members alone" {
   panel = panel_of([("a", 1, 200), ("gone", 1, 70), ("a", 2, 195), ("new", 2, 900)])
   expect panel.compare(1, 2).growth_percent() == -2.5

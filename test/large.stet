@@ -32,6 +32,10 @@ fn run(shape: Str, periods: Size, newcomers: Size, stay: Size) {
     if parts.sum() != totals[split.to] - totals[split.from] {
       panic("{shape}: the parts don't add up")
     }
+
+    if split.growth_percent() != 100.0 / F64(1000 + split.from) {
+      panic("{shape}: a growth figure is wrong")
+    }
   }
 
   if points[periods - 1].reading != :linked(F64(999 + periods) / 10.0) {
