@@ -16,4 +16,4 @@
 
 ## Other rules
 - A part lists its members in the order of their records in `from`, and arrivals in the order of their records in `to`.
-- If several records are at fault, the failure names the first of them.
+- If several records are at fault, the failure names the first of them. A record that has both faults is a `:duplicate`.

@@ -101,6 +101,12 @@ pub spec fn Part.is_within_limit(self) -> Bool {
   -max_volume <= @before <= max_volume and -max_volume <= @after <= max_volume
 }
 
+pub spec fn Part.lists_each_once<M: Key + Owned>(self) -> Bool {
+  every i in 0..@members.size {
+    every j in 0..i { @members[i] != @members[j] }
+  }
+}
+
 // One member's amount on one side of a comparison.
 pub data Entry<M: Owned> { member: M, amount: Int, standing: Standing }
 
@@ -113,6 +119,7 @@ internal fn gather<M: Key + Copy + Owned>(
   claim never panics
   claim result.is_within_limit()
   claim result.before == sum_of(before, standing) and result.after == sum_of(after, standing)
+  claim if has_each_member_once(before) and has_each_member_once(after) { result.lists_each_once() }
   claim every member: M {
     result.members.has(member) == any entry in (if standing == :arrival { after } else { before }) {
       entry.member == member and entry.standing == standing
@@ -143,6 +150,12 @@ internal fn gather<M: Key + Copy + Owned>(
 
 pub spec fn sum_of<M: Owned>(entries: [Entry<M>], standing: Standing) -> Int {
   entries.sum(entry => if entry.standing == standing { entry.amount } else { 0 })
+}
+
+pub spec fn has_each_member_once<M: Key + Owned>(entries: [Entry<M>]) -> Bool {
+  every i in 0..entries.size {
+    every j in 0..i { entries[i].member != entries[j].member }
+  }
 }
 
 pub spec fn volume_of<M: Owned>(entries: [Entry<M>]) -> Int {

@@ -34,6 +34,7 @@ pub fn amounts_by_period<M: Key + Copy + Owned, P: Period>(
   claim fails
     == (has_duplicate(records)
       or any record in records { volume(records, record.period) > max_volume })
+  claim if fails Problem(problem) { names_first_fault(problem, records) }
   claim if succeeds { holds_exactly(result, records) }
   claim if succeeds {
     every _, members in result { volume_of(members) <= max_volume }
@@ -129,6 +130,25 @@ pub spec fn has_duplicate<M: Key + Copy + Owned, P: Period>(records: [Record<M, 
       records[i].member == records[j].member and records[i].period == records[j].period
     }
   }
+}
+
+// The record that's named has the fault that it's said to have, and those before it are acceptable.
+pub spec fn names_first_fault<M: Key + Copy + Owned, P: Period>(
+  problem: Problem,
+  records: [Record<M, P>],
+) -> Bool {
+  at = match problem {
+    :duplicate(position) | :too_large(position) => position
+  }
+
+  0 <= at < records.size
+    and not has_duplicate(records[..at])
+    and (every period: P { volume(records[..at], period) <= max_volume })
+    and match problem {
+      :duplicate(_) => has_duplicate(records[..at + 1])
+      :too_large(_) => not has_duplicate(records[..at + 1])
+        and volume(records[..at + 1], records[at].period) > max_volume
+    }
 }
 
 // The amounts have each record and nothing else, and each period has the sum of its records.

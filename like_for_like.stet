@@ -5,7 +5,7 @@ pub module
 
 import ./comparison { Entry }
 import ./index { Fraction }
-import ./intake { has_duplicate, sum_in, volume, volume_of }
+import ./intake { has_duplicate, names_first_fault, sum_in, volume, volume_of }
 import ./period { is_timeline, is_well_numbered }
 
 pub trait Period = period.Period
@@ -45,6 +45,7 @@ pub fn Panel.new(records: [Record<M, P>], wait: Size) -> Panel<M, P> fails Probl
   claim fails
     == (has_duplicate(records)
       or any record in records { volume(records, record.period) > max_volume })
+  claim if fails Problem(problem) { names_first_fault(problem, records) }
 
   // The panel has each record, once, and nothing else.
   claim if succeeds {
@@ -157,6 +158,8 @@ pub fn Panel.compare(self, from: P, to: P) -> Comparison<M, P> {
     result.part(standing).members.has(member) == (@standing(member, from, to) == standing)
   }
 
+  claim every standing: Standing { result.part(standing).lists_each_once() }
+
   claim every standing: Standing {
     result.part(standing).before == @subtotal(from, from, to, standing)
       and result.part(standing).after == @subtotal(to, from, to, standing)
@@ -182,6 +185,7 @@ pub fn Panel.compare(self, from: P, to: P) -> Comparison<M, P> {
 fn Panel.entries(self, side: P, from: P, to: P) -> List<Entry<M>> {
   proved require side == from or side == to
   claim result.sum(entry => entry.amount) == @total(side)
+  claim comparison.has_each_member_once(result)
   claim comparison.volume_of(result) <= max_volume
   claim every entry in result {
     @amount(entry.member, side) == entry.amount

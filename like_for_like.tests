@@ -29,6 +29,11 @@ test "a period is refused once its amounts pass the limit, whatever their signs"
   expect panel_of([("a", 1, each(Int.min_value(), Int.max_value()))]) fails :too_large(0)
 }
 
+test "of several faults the first is named, and a record that has both is a duplicate" {
+  expect panel_of([("a", 1, max_volume), ("b", 1, 1), ("a", 1, 0)]) fails :too_large(1)
+  expect panel_of([("a", 1, max_volume), ("a", 1, 1), ("b", 1, 1)]) fails :duplicate(1)
+}
+
 expect "{Problem.duplicate(3)}" == "records[3] has the same member and period as an earlier record"
 
 expect "{Problem.too_large(0)}"
