@@ -37,13 +37,6 @@ pub fn timeline<P: Period>(recorded: [P]) -> List<P> {
   claim if is_fit { is_timeline(result, recorded) }
 
   sorted = recorded.sorted_by(item => item.number())
-  prove every period in recorded { sorted.has(period) }
-  prove every period in sorted { recorded.has(period) }
-  prove if is_fit {
-    every i in 0..sorted.size {
-      every j in 0..i { sorted[i] != sorted[j] }
-    }
-  }
 
   prove if is_fit {
     every i in 0..sorted.size {
@@ -70,8 +63,6 @@ pub fn timeline<P: Period>(recorded: [P]) -> List<P> {
     }
 
     if periods.last() is some(last) and last.next() is some(next) and next != period {
-      prove if is_fit { last.number() < next.number() < period.number() }
-      prove if is_fit { not sorted.has(next) }
       periods.push(next)
     }
 
