@@ -1,4 +1,4 @@
-import like_for_like { IndexOverflow, Panel, Point, Reading, Record, max_volume }
+import like_for_like { Break, IndexOverflow, Panel, Point, Reading, Record, max_volume }
 import time
 
 // Each row is a member, and has its amount for each period from 0 on.
@@ -79,6 +79,17 @@ test "a negative total makes no link, but one member's refunds can be part of on
   negative = Reading.broken(:negative_total)
   expect readings([[5, -5, -10, 5]]) == [:start, negative, negative, negative]
   expect readings([[12, 20], [-2, -5]]) == [:start, :linked(150.0)]
+}
+
+test "a break and an overflow each say what happened" {
+  expect Break.all.map(reason => "{reason.name}: {reason}") == [
+    "no_comparable_members: no members are comparable",
+    "negative_total: a comparable total is negative",
+    "growth_from_zero: the comparable members start from zero",
+    "index_at_zero: the index had fallen to zero",
+  ]
+  overflow = IndexOverflow {}
+  expect "{overflow}" == "the index has grown too large for a floating-point number"
 }
 
 test "rounding doesn't build up over a long chain" {
