@@ -11,8 +11,9 @@
 2. A period's total is the sum of my records for it. No record is dropped or counted twice.
 3. A member is comparable on both sides or on neither, and is in exactly one part.
 4. A newcomer never counts before its wait is over, and always counts after that if it's on both sides.
-5. Only comparable members move the index. Opening or closing a shop doesn't.
-6. When no members are comparable, the index shows a break, and no level reaches across it.
+5. Only comparable members move the index or the growth figure. Opening or closing a shop doesn't.
+6. When no members are comparable, the index shows a break, and no level reaches across it. No link jumps a period that has no records.
+7. Once records are accepted, no sum or change overflows.
 
 ## Other rules
 - A part lists its members in the order of their records in `from`, and arrivals in the order of their records in `to`.

@@ -87,7 +87,7 @@ A newcomer sits out `wait` periods, counting from its first record. A shop that 
 The members of the earliest period don't wait, as the records can't say how old they are. If some may be new, begin your records `wait` periods before the first that you report on. A member that goes away and comes back is a departure and then an arrival, and doesn't wait again. To make it wait, give it a new name.
 
 ## The index
-The index starts at 100, and each link multiplies it by the continuing members' `after / before`. It's worked out exactly, and each level is then rounded once to an F64. If a level is too large for one, `index()` fails with `IndexOverflow`.
+The index starts at 100, and each link multiplies it by the continuing members' `after / before`. It's worked out exactly, and each level is then rounded once to an F64. If a level is too large for one, `index()` fails with `IndexOverflow`. One that's too small reads 0, but is kept exactly and can rise again.
 
 Where there's no link, the point has a reason and no level. That period becomes the new `base`, and later levels take it as 100. **Compare two levels only if their points have the same `base`.**
 
@@ -101,14 +101,21 @@ Where there's no link, the point has a reason and no level. That period becomes 
 A million records take about a second. An index whose members change in every period takes time that grows with the square of its length, which comes to about 3 seconds for 50,000 periods.
 
 ## What's proved, and what's tested
-These are proved, for calls that return:
+These are proved, for any records and any type of member:
+- A panel has each of your records and nothing else, and a period's total is the sum of its records. Records are refused only for the two reasons above, and always for those. The failure names the first record at fault.
 - The four parts of a change add up exactly to the difference between the two totals.
-- A panel has each of your records and nothing else, and a period's total is the sum of its records. Records are refused only for the two reasons above, and always for those.
-- A member of either period is in exactly one part, and that part counts its amounts on both sides. So it's comparable on both sides or on neither.
+- A member of either period is listed once, in exactly one part, and that part counts its amounts on both sides. So it's comparable on both sides or on neither.
 - A member is comparable just when it's in both periods, and either has a record at least `wait` periods before the earlier one, or was in the earliest period of all.
-- The index shows `:no_comparable_members` just when nobody is comparable, and each break makes its period the new base.
-- A link multiplies the index's exact fraction by the ratio of the comparable totals, and a break sets it back to 100.
+- `growth_percent()` is the continuing members' change over their starting total, times 100, and is none just when that total isn't positive. Rounding never changes its sign, or turns a change into 0.
+- `periods()` has each recorded period in order, the first period of each gap between them, and no other.
+- Only comparable members move the index. Each level that `index()` gives is 100 times their `after / before` in every link since the base, worked out exactly and then rounded. It fails only if such a level can't be rounded to an F64.
+- The index breaks just when the table above says, and gives the first reason that applies. Each break makes its period the new base, and no link jumps a period that has no records.
+- Nothing overflows or panics in `Panel.new`, `total`, `compare`, `changes` or `index`, or in the `change()` and `growth_percent()` of the comparisons that they give you.
 
-These are only tested, by examples or against a slow model: how days and months are numbered, which periods are listed, the levels that you get once the links are put together and rounded, which of the other reasons a break gives, that no member is listed twice in a part, which record a failure names, and `growth_percent()`.
+Where the proofs stop:
+- **Rounding a level** is left to `divide_to_float` in Stet's `big`. It's proved that this is given the exact level, and that you get its answer. That the answer is the nearest F64, or none just when the level is too large, is only tested.
+- **Your own type of period** has to keep the rules in [`Period`](period.stet), and nothing here checks that it does. What's said of `periods()` and of jumping a period rests on them, and all of the above on its `number` and `next` returning. Ints, dates and months are proved to keep them.
+- **A `Comparison` or a `Part` that you build or edit yourself** has no limit on its totals. Its `change()` is checked at run time, and panics if it overflows.
+- Running out of memory isn't covered, and nor is running out of stack in `big`'s recursive arithmetic.
 
-The limit on a period's amounts is there so that no sum can overflow. That isn't proved: it's tested at the limit, and each sum is checked at run time.
+These are only tested, by examples or against a slow model: the order of a part's members, how close `growth_percent()` comes to the exact figure, and the words of each message.

@@ -5,7 +5,8 @@ import time
 // Int, time.Date and time.YearMonth are periods already. Give your own type a line for this trait
 // to use weeks, quarters or trading days.
 pub trait Period: Key + Plain {
-  // The period's place in time. Each period's number is one more than that of the one before.
+  // The period's place in time. Each period's number is one more than that of the one before, and
+  // no two periods share a number.
   number(self) -> Int uses nothing
 
   // The following period, or none if the type can't go any further.
