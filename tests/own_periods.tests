@@ -1,0 +1,62 @@
+// Types of period that a caller might write, and the slips that they're likely to have.
+
+import like_for_like { Panel, Period, Record }
+import time
+
+// One member has a record in each of these periods.
+fn panel_over<P: Period>(periods: [P]) -> Panel<Int, P> {
+  Panel.new(periods.map(period => Record<Int, P> { member: 1, period, amount: 10 }), wait: 0)
+}
+
+// Its numbers forget that some years, such as 2026, have 53 weeks.
+data IsoWeek { year: Int, week: Int }
+
+IsoWeek is Period {
+  fn number(self) -> Int { @year * 52 + @week }
+
+  fn next(self) -> IsoWeek? {
+    (_, last) = (try time.Date.of(@year, 12, 28)).iso_week()
+    if @week < last { return IsoWeek { year: @year, week: @week + 1 } }
+    IsoWeek { year: @year + 1, week: 1 }
+  }
+}
+
+fn weeks(pairs: [(Int, Int)]) -> List<IsoWeek> {
+  pairs.map(((year, week)) => IsoWeek { year, week })
+}
+
+test "two periods that share a number are refused" {
+  expect panel_over(weeks([(2027, 2), (2027, 1), (2026, 53), (2026, 52)])) fails _
+}
+
+// Its numbers jump from 20264 to 20271, which would end a newcomer's wait six quarters early.
+data Quarter { year: Int, quarter: Int }
+
+Quarter is Period {
+  fn number(self) -> Int { @year * 10 + @quarter }
+
+  fn next(self) -> Quarter? {
+    if @quarter < 4 { return Quarter { year: @year, quarter: @quarter + 1 } }
+    Quarter { year: @year + 1, quarter: 1 }
+  }
+}
+
+test "a period whose next isn't numbered one more is refused" {
+  quarters = [(2026, 3), (2026, 4), (2027, 1)].map(((year, quarter)) => Quarter { year, quarter })
+  expect panel_over(quarters) fails _
+}
+
+// It comes from a calendar that was only filled in as far as the third term.
+data Term { count: Int }
+
+Term is Period {
+  fn number(self) -> Int { @count }
+
+  fn next(self) -> Term? {
+    if @count < 3 { Term { count: @count + 1 } } else { none }
+  }
+}
+
+test "a period that has no next is refused if there's a later one" {
+  expect panel_over([2, 3, 9].map(count => Term { count })) fails _
+}
