@@ -6,7 +6,7 @@ pub module
 import ./comparison { Entry }
 import ./index { Fraction }
 import ./intake { has_duplicate, names_first_fault, sum_in, volume, volume_of }
-import ./period { is_timeline, is_well_numbered }
+import ./period { is_timeline }
 
 pub trait Period = period.Period
 pub type Record<M: Key + Copy + Owned, P: Period> = intake.Record<M, P>
@@ -213,7 +213,7 @@ fn Panel.entries(self, side: P, from: P, to: P) -> List<Entry<M>> {
 // The periods from the earliest record to the latest, in order. A run of periods that have no
 // records is listed once, as the first of them.
 pub fn Panel.periods(self) -> List<P> {
-  claim if is_well_numbered<P>() { is_timeline(result, @recorded_periods()) }
+  claim is_timeline(result, @recorded_periods())
 
   period.timeline(@amounts.keys())
 }
@@ -259,7 +259,7 @@ pub fn Panel.index(self) -> List<Point<P>> fails IndexOverflow {
   }
 
   // No link jumps a gap in the records.
-  claim if succeeds and is_well_numbered<P>() {
+  claim if succeeds {
     every at in 1..result.size {
       if result[at].reading is :linked(_) {
         result[at].period.number() == result[at - 1].period.number() + 1
