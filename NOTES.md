@@ -12,9 +12,10 @@
 3. A member is comparable on both sides or on neither, and is in exactly one part.
 4. A newcomer never counts before its wait is over, and always counts after that if it's on both sides.
 5. Only comparable members move the index or the growth figure. Opening or closing a shop doesn't.
-6. When no members are comparable, the index shows a break, and no level reaches across it. No link jumps a period that has no records.
+6. When no members are comparable, the index shows a break, and no level reaches across it. No link jumps a period that has no records, whatever the type of period.
 7. Once records are accepted, no sum or change overflows.
 
 ## Other rules
 - A part lists its members in the order of their records in `from`, and arrivals in the order of their records in `to`.
-- If several records are at fault, the failure names the first of them. A record that has both faults is a `:duplicate`.
+- If several records are duplicates or too large, the failure names the first of them. A record that is both is a `:duplicate`.
+- `:misnumbered` is given only if there's neither of those faults. It names the first record of a period that is out of step with a later one, or with one that shares its number.

@@ -57,7 +57,7 @@ Records can come in any order.
 - A **period** is a `time.YearMonth`, a `time.Date`, or an Int that goes up by one, such as a year. Don't write months as 202612, since 202701 isn't the next number. For weeks, quarters or trading days, give your own type a line for the trait [`Period`](period.stet).
 - An **amount** is a whole number of your smallest unit, such as a Decimal's `.units`, and may be negative. An amount of 0 means that the member was present. If a gauge was broken, leave its record out.
 
-`Panel.new` fails with the record's position if a member has two records for one period (`:duplicate`), or if a period's amounts, ignoring their signs, add up to 2^62 or more (`:too_large`).
+`Panel.new` fails with the record's position if a member has two records for one period (`:duplicate`), or if a period's amounts, ignoring their signs, add up to 2^62 or more (`:too_large`). With a type of period of your own, it also fails if the recorded periods break the trait's rules (`:misnumbered`): if two share a number, if one's `next` isn't numbered one more, or if one has no `next` though a later one is recorded. For example, `year * 52 + week` goes wrong in a year that has 53 weeks.
 
 ## Calls
 | Call | What it gives |
@@ -101,8 +101,9 @@ Where there's no link, the point has a reason and no level. That period becomes 
 A million records take about a second. An index whose members change in every period takes time that grows with the square of its length, which comes to about 3 seconds for 50,000 periods.
 
 ## What's proved, and what's tested
-These are proved, for any records and any type of member:
-- A panel has each of your records and nothing else, and a period's total is the sum of its records. Records are refused only for the two reasons above, and always for those. The failure names the first record at fault.
+These are proved, for any records and any type of member or period:
+- A panel has each of your records and nothing else, and a period's total is the sum of its records.
+- Records are refused only for the three reasons above, and always for those. The failure names a record that has the fault, and for `:duplicate` and `:too_large` it's the first. Ints, dates and months are never `:misnumbered`.
 - The four parts of a change add up exactly to the difference between the two totals.
 - A member of either period is listed once, in exactly one part, and that part counts its amounts on both sides. So it's comparable on both sides or on neither.
 - A member is comparable just when it's in both periods, and either has a record at least `wait` periods before the earlier one, or was in the earliest period of all.
@@ -114,7 +115,7 @@ These are proved, for any records and any type of member:
 
 Where the proofs stop:
 - **Rounding a level** is left to `divide_to_float` in Stet's `big`. It's proved that this is given the exact level, and that you get its answer. That the answer is the nearest F64, or none just when the level is too large, is only tested.
-- **Your own type of period** has to keep the rules in [`Period`](period.stet), and nothing here checks that it does. What's said of `periods()` and of jumping a period rests on them, and all of the above on its `number` and `next` returning. Ints, dates and months are proved to keep them.
+- **Your own type of period** is only checked at the periods that have records. A wait is counted by `number`, so if your numbers skip or repeat inside a run of periods with no records, a wait that spans it is miscounted. All of the above also rests on your `number` and `next` returning.
 - **A `Comparison` or a `Part` that you build or edit yourself** has no limit on its totals. Its `change()` is checked at run time, and panics if it overflows.
 - Running out of memory isn't covered, and nor is running out of stack in `big`'s recursive arithmetic.
 

@@ -1,6 +1,6 @@
 // Checks a caller's records, and arranges them by period and by member.
 
-import ./period { Period }
+import ./period { Period, is_in_step }
 
 // What one member, such as a shop or a rain gauge, recorded in one period. The amount is a count of
 // your smallest unit, such as cents. A member with an amount of 0 is present, and a member with no
@@ -17,12 +17,16 @@ pub type Problem =
   | duplicate(Int)
   // The record takes its period past max_volume.
   | too_large(Int)
+  // The record's period breaks the rules of `Period`, which only a caller's own type can. Going on
+  // could put periods out of order, link across a gap, or end a wait early.
+  | misnumbered(Int)
 
 pub Problem is Shown {
   fn text(self) -> Text {
     match self {
       :duplicate(at) => "records[{at}] has the same member and period as an earlier record"
       :too_large(at) => "records[{at}] takes its period's amounts past {max_volume}, ignoring signs"
+      :misnumbered(at) => "records[{at}] has a period whose `number` or `next` is out of step"
     }
   }
 }
@@ -34,7 +38,10 @@ pub fn amounts_by_period<M: Key + Copy + Owned, P: Period>(
   claim fails
     == (has_duplicate(records)
       or any record in records { volume(records, record.period) > max_volume })
-  claim if fails Problem(problem) { names_first_fault(problem, records) }
+  claim if fails Problem(problem) {
+    problem is not :misnumbered(_) and names_first_fault(problem, records)
+  }
+
   claim if succeeds { holds_exactly(result, records) }
   claim if succeeds {
     every _, members in result { volume_of(members) <= max_volume }
@@ -132,23 +139,36 @@ pub spec fn has_duplicate<M: Key + Copy + Owned, P: Period>(records: [Record<M, 
   }
 }
 
-// The record that's named has the fault that it's said to have, and those before it are acceptable.
+// This period is out of step with that of one of the records.
+pub spec fn is_misnumbered<M: Key + Copy + Owned, P: Period>(
+  records: [Record<M, P>],
+  period: P,
+) -> Bool {
+  any other in records { not is_in_step(period, other.period) }
+}
+
+// The record that's named has the fault that it's said to have. If that's a duplicate or too large,
+// no record before it is either.
 pub spec fn names_first_fault<M: Key + Copy + Owned, P: Period>(
   problem: Problem,
   records: [Record<M, P>],
 ) -> Bool {
-  at = match problem {
-    :duplicate(position) | :too_large(position) => position
+  match problem {
+    :duplicate(at) => is_sound_before(records, at) and has_duplicate(records[..at + 1])
+    :too_large(at) => is_sound_before(records, at)
+      and not has_duplicate(records[..at + 1])
+      and volume(records[..at + 1], records[at].period) > max_volume
+    :misnumbered(at) => 0 <= at < records.size and is_misnumbered(records, records[at].period)
   }
+}
 
+spec fn is_sound_before<M: Key + Copy + Owned, P: Period>(
+  records: [Record<M, P>],
+  at: Int,
+) -> Bool {
   0 <= at < records.size
     and not has_duplicate(records[..at])
-    and (every period: P { volume(records[..at], period) <= max_volume })
-    and match problem {
-      :duplicate(_) => has_duplicate(records[..at + 1])
-      :too_large(_) => not has_duplicate(records[..at + 1])
-        and volume(records[..at + 1], records[at].period) > max_volume
-    }
+    and every period: P { volume(records[..at], period) <= max_volume }
 }
 
 // The amounts have each record and nothing else, and each period has the sum of its records.

@@ -5,8 +5,8 @@ pub module
 
 import ./comparison { Entry }
 import ./index { Fraction }
-import ./intake { has_duplicate, names_first_fault, sum_in, volume, volume_of }
-import ./period { is_timeline }
+import ./intake { has_duplicate, is_misnumbered, names_first_fault, sum_in, volume, volume_of }
+import ./period { are_in_step, is_timeline, is_well_numbered }
 
 pub trait Period = period.Period
 pub type Record<M: Key + Copy + Owned, P: Period> = intake.Record<M, P>
@@ -37,15 +37,25 @@ pub type Panel<M: Key + Copy + Owned, P: Period> {
   // This is what keeps every sum, and the difference between any two, inside an Int.
   claim every _, members in @amounts { volume_of(members) <= max_volume }
 
+  // And this keeps the periods in order, whatever their type.
+  claim are_in_step(@amounts.keys())
+
 // The records can be in any order. A newcomer sits out `wait` periods, counting from its first
 // record, so with a wait of 1 its opening period is never compared with a later one. The members of
 // the earliest period aren't newcomers.
 pub fn Panel.new(records: [Record<M, P>], wait: Size) -> Panel<M, P> fails Problem {
+  spec has_bad_amount = has_duplicate(records)
+    or any record in records { volume(records, record.period) > max_volume }
+
   claim never panics
   claim fails
-    == (has_duplicate(records)
-      or any record in records { volume(records, record.period) > max_volume })
-  claim if fails Problem(problem) { names_first_fault(problem, records) }
+    == (has_bad_amount or any record in records { is_misnumbered(records, record.period) })
+  claim if fails Problem(problem) {
+    names_first_fault(problem, records) and (problem is :misnumbered(_)) == not has_bad_amount
+  }
+
+  // A type of period that keeps the trait's rules is never the reason.
+  claim if is_well_numbered<P>() { fails == has_bad_amount }
 
   // The panel has each record, once, and nothing else.
   claim if succeeds {
@@ -82,6 +92,12 @@ pub fn Panel.new(records: [Record<M, P>], wait: Size) -> Panel<M, P> fails Probl
   }
 
   amounts = intake.amounts_by_period(records)
+  prove every record in records { amounts.keys().has(record.period) }
+  if period.find_misnumbered(amounts.keys()) is some(faulty) {
+    at = records.find_where(record => record.period == faulty) else panic("it's a recorded period")
+    fail Problem.misnumbered(at)
+  }
+
   start = records.map(record => record.period.number()).min()
   Panel { wait, amounts, start, first_seen: intake.first_periods(records) }
 }

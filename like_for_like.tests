@@ -39,6 +39,9 @@ expect "{Problem.duplicate(3)}" == "records[3] has the same member and period as
 expect "{Problem.too_large(0)}"
   == "records[0] takes its period's amounts past 4611686018427387903, ignoring signs"
 
+expect "{Problem.misnumbered(2)}"
+  == "records[2] has a period whose `number` or `next` is out of step"
+
 test "a change is split four ways" {
   panel = panel_of(
     [

@@ -3,7 +3,7 @@
 import time
 
 // Int, time.Date and time.YearMonth are periods already. Give your own type a line for this trait
-// to use weeks, quarters or trading days.
+// to use weeks, quarters or trading days. `Panel.new` checks its rules on the recorded periods.
 pub trait Period: Key + Plain {
   // The period's place in time. Each period's number is one more than that of the one before, and
   // no two periods share a number.
@@ -28,12 +28,35 @@ pub time.YearMonth is Period {
   fn next(self) -> time.YearMonth? { @plus_months(1) }
 }
 
+// Finds one of these distinct periods whose `number` and `next` are out of step with another's.
+pub fn find_misnumbered<P: Period>(recorded: [P]) -> P? {
+  proved require are_distinct(recorded)
+  claim (result is none) == are_in_step(recorded)
+  claim if result is some(period) {
+    recorded.has(period) and any other in recorded { not is_in_step(period, other) }
+  }
+
+  sorted = recorded.sorted_by(item => item.number())
+  for at in 1..sorted.size {
+    invariant every i in 0..min(at, sorted.size) {
+      every j in 0..i {
+        sorted[j].number() < sorted[i].number() and is_in_step(sorted[j], sorted[i])
+      }
+    }
+
+    (period, later) = (sorted[at - 1], sorted[at])
+    next = period.next() else return period
+    if next.number() != period.number().checked_add(1) { return period }
+    if next != later and next.number() >= later.number() { return period }
+  }
+
+  none
+}
+
 // Puts distinct periods in order, and adds the first period of each gap between them. That's enough
 // to stop a comparison from jumping the gap, and one mistyped year can't add millions of periods.
 pub fn timeline<P: Period>(recorded: [P]) -> List<P> {
-  spec is_fit = is_well_numbered<P>() and every i in 0..recorded.size {
-    every j in 0..i { recorded[i] != recorded[j] }
-  }
+  spec is_fit = are_distinct(recorded) and are_in_step(recorded)
 
   claim if is_fit { is_timeline(result, recorded) }
 
@@ -84,6 +107,27 @@ pub spec fn is_timeline<P: Period>(periods: [P], recorded: [P]) -> Bool {
     and every at, period in periods {
       recorded.has(period) or (0 < at < periods.size - 1 and recorded.has(periods[at - 1]))
     }
+}
+
+pub spec fn are_distinct<P: Period>(periods: [P]) -> Bool {
+  every i in 0..periods.size {
+    every j in 0..i { periods[i] != periods[j] }
+  }
+}
+
+// Unless `other` is this period or an earlier one, this one has a next that's numbered one more,
+// and `other` is that or comes after it.
+pub spec fn is_in_step<P: Period>(period: P, other: P) -> Bool {
+  if other == period or other.number() < period.number() { return true }
+  period.next() is some(next)
+    and next.number() == period.number() + 1
+    and (other == next or other.number() > next.number())
+}
+
+pub spec fn are_in_step<P: Period>(periods: [P]) -> Bool {
+  every period in periods {
+    every other in periods { is_in_step(period, other) }
+  }
 }
 
 // What a type of period has to keep to: no two share a number, and `next` goes up by one for as

@@ -26,7 +26,13 @@ fn weeks(pairs: [(Int, Int)]) -> List<IsoWeek> {
 }
 
 test "two periods that share a number are refused" {
-  expect panel_over(weeks([(2027, 2), (2027, 1), (2026, 53), (2026, 52)])) fails _
+  expect panel_over(weeks([(2027, 2), (2027, 1), (2026, 53), (2026, 52)])) fails :misnumbered(3)
+  expect panel_over(weeks([(2026, 53), (2027, 1)])) fails :misnumbered(0)
+}
+
+test "periods are accepted, gaps and all, for as long as their numbers are right" {
+  expect panel_over(weeks([(2026, 9), (2025, 52), (2026, 1)])).periods()
+    == weeks([(2025, 52), (2026, 1), (2026, 2), (2026, 9)])
 }
 
 // Its numbers jump from 20264 to 20271, which would end a newcomer's wait six quarters early.
@@ -43,7 +49,7 @@ Quarter is Period {
 
 test "a period whose next isn't numbered one more is refused" {
   quarters = [(2026, 3), (2026, 4), (2027, 1)].map(((year, quarter)) => Quarter { year, quarter })
-  expect panel_over(quarters) fails _
+  expect panel_over(quarters) fails :misnumbered(1)
 }
 
 // It comes from a calendar that was only filled in as far as the third term.
@@ -58,5 +64,10 @@ Term is Period {
 }
 
 test "a period that has no next is refused if there's a later one" {
-  expect panel_over([2, 3, 9].map(count => Term { count })) fails _
+  expect panel_over([2, 3, 9].map(count => Term { count })) fails :misnumbered(1)
+  expect panel_over([2, 3].map(count => Term { count })).changes().size == 1
+}
+
+test "a duplicate is named before a misnumbered period, wherever it is" {
+  expect panel_over([3, 9, 9].map(count => Term { count })) fails :duplicate(2)
 }
