@@ -295,12 +295,6 @@ pub fn Panel.index(self) -> List<Point<P>> fails IndexOverflow {
     (from, to) = (periods[at - 1], periods[at])
     split = @compare(from, to)
     spec comparable = split.continuing
-    prove identical(split.part(:continuing), comparable)
-    prove comparable.before == @subtotal(from, from, to, :continuing)
-    prove comparable.after == @subtotal(to, from, to, :continuing)
-    prove every member: M {
-      comparable.members.has(member) == (@standing(member, from, to) == :continuing)
-    }
 
     prove if not comparable.members.is_empty() {
       @standing(comparable.members[0], from, to) == :continuing

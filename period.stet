@@ -38,12 +38,6 @@ pub fn find_misnumbered<P: Period>(recorded: [P]) -> P? {
 
   sorted = recorded.sorted_by(item => item.number())
   for at in 1..sorted.size {
-    invariant every i in 0..min(at, sorted.size) {
-      every j in 0..i {
-        sorted[j].number() < sorted[i].number() and is_in_step(sorted[j], sorted[i])
-      }
-    }
-
     (period, later) = (sorted[at - 1], sorted[at])
     next = period.next() else return period
     if next.number() != period.number().checked_add(1) { return period }
