@@ -22,6 +22,9 @@ pub type IndexOverflow = index.IndexOverflow
 // The most that one period's amounts may add up to, ignoring their signs.
 pub const max_volume = intake.max_volume
 
+// The other claims take the limit from the code, so this holds it to the one that users are told.
+claim max_volume == (1 << 62) - 1 and intake.max_volume == max_volume
+
 // The index's level in its first period, and in each one where it breaks.
 pub const base_level = index.base_level
 
