@@ -124,3 +124,32 @@ test "an index too small for a float reads 0, but isn't at zero and can recover"
   levels = readings(falls + [bridge] + rises)
   expect levels[18] == :linked(0.0) and levels[37] == :linked(100.0)
 }
+
+// The slow model rounds with the same call as the package, so these answers are worked out by hand.
+// Each link is a member of its own, which goes from the first amount to the second.
+fn level_after(links: [(Int, Int)]) -> Reading {
+  rows = List.filled_by(
+    links.size,
+    at => List.filled<Int?>(at, none) + [some(links[at].0), some(links[at].1)],
+  )
+  readings(rows)[links.size]
+}
+
+test "a level is the nearest float, and a tie goes to the even one" {
+  // From here on, floats are two apart.
+  edge = 1 << 53
+  expect level_after([(100, edge + 1)]) == :linked(F64(edge))
+  expect level_after([(100, edge + 3)]) == :linked(F64(edge + 4))
+  expect level_after([(10_000, 100 * (edge + 1) + 1)]) == :linked(F64(edge + 2))
+  expect level_after([(10_000, 100 * (edge + 3) - 1)]) == :linked(F64(edge + 2))
+}
+
+test "a level fails or reads 0 only once it's past the last float" {
+  // These take the index to 2^970 and to 2^-1020.
+  high = List.filled(16, (1, 1 << 60)) + [(100, 1 << 10)]
+  low = List.filled(17, (1 << 60, 1)) + [(100, 1)]
+  expect level_after(high + [(2, (1 << 55) - 3)]) == :linked(F64.max_value())
+  expect level_after(high + [(2, (1 << 55) - 2)]) fails IndexOverflow {}
+  expect level_after(low + [((1 << 55) - 1, 1)]) == :linked(F64.from_bits(1))
+  expect level_after(low + [(1 << 55, 1)]) == :linked(0.0)
+}
