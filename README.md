@@ -57,7 +57,7 @@ Records can come in any order.
 - A **period** is a `time.YearMonth`, a `time.Date`, or an Int that goes up by one, such as a year. Don't write months as 202612, since 202701 isn't the next number. For weeks, quarters or trading days, give your own type a line for the trait [`Period`](period.stet).
 - An **amount** is a whole number of your smallest unit, such as a Decimal's `.units`, and may be negative. An amount of 0 means that the member was present. If a gauge was broken, leave its record out.
 
-`Panel.new` fails with the record's position if a member has two records for one period (`:duplicate`), or if a period's amounts, ignoring their signs, add up to 2^62 or more (`:too_large`). With a type of period of your own, it also fails if the recorded periods break the trait's rules (`:misnumbered`): if two share a number, if one's `next` isn't numbered one more, or if one has no `next` though a later one is recorded. For example, `year * 52 + week` goes wrong in a year that has 53 weeks.
+`Panel.new` fails with the record's position if a member has two records for one period (`:duplicate`), or if a period's amounts, ignoring their signs, add up to 2^62 or more (`:too_large`). With a type of period of your own, it also fails if the recorded periods break the trait's rules (`:misnumbered`). Each but the latest needs a `next` that's numbered one more, and no two of those periods may share a number. For example, `year * 52 + week` goes wrong in a year that has 53 weeks.
 
 ## Calls
 | Call | What it gives |
@@ -115,7 +115,7 @@ These are proved, for any records and any type of member or period:
 
 Where the proofs stop:
 - **Rounding a level** is left to `divide_to_float` in Stet's `big`. It's proved that this is given the exact level, and that you get its answer. That the answer is the nearest F64, or none just when the level is too large, is only tested.
-- **Your own type of period** is only checked at the periods that have records. A wait is counted by `number`, so if your numbers skip or repeat inside a run of periods with no records, a wait that spans it is miscounted. All of the above also rests on your `number` and `next` returning.
+- **Your own type of period** is only checked at the periods that have records. A wait is counted by `number`, so if your numbers skip or repeat after a period that has no records, a wait that spans it can be miscounted. All of the above also rests on your `number` and `next` returning.
 - **A `Comparison` or a `Part` that you build or edit yourself** has no limit on its totals. Its `change()` is checked at run time, and panics if it overflows.
 - Running out of memory isn't covered, and nor is running out of stack in `big`'s recursive arithmetic.
 
