@@ -5,13 +5,13 @@ import ./period { Period }
 
 // Where a member stands between two periods. Only a continuing member is comparable.
 pub type Standing =
-  // It's in both periods, and has finished its wait.
+  // It's in both periods, and sits out neither.
   | continuing
   // It's only in the period that's compared to.
   | arrival
   // It's only in the period that's compared from.
   | departure
-  // It's in both periods, but is still waiting.
+  // It's in both periods, but sits out one or both.
   | excluded
 
 // The members that have one standing, and what they recorded on each side.

@@ -7,10 +7,14 @@ import ./comparison { Entry }
 import ./index { Fraction }
 import ./intake { has_duplicate, is_misnumbered, names_first_fault, sum_in, volume, volume_of }
 import ./period { are_in_step, is_timeline, is_well_numbered }
+import ./schedule { Schedule }
+import ./span
 
 pub trait Period = period.Period
 pub type Record<M: Key + Copy + Owned, P: Period> = intake.Record<M, P>
 pub type Problem = intake.Problem
+pub type Span<M: Key + Copy + Owned, P: Period> = span.Span<M, P>
+pub type SpanProblem = span.SpanProblem
 pub type Standing = comparison.Standing
 pub type Part<M: Owned> = comparison.Part<M>
 pub type Comparison<M: Owned, P: Period> = comparison.Comparison<M, P>
@@ -36,6 +40,9 @@ pub type Panel<M: Key + Copy + Owned, P: Period> {
   // The number of the earliest period in the records, and of each member's own earliest period.
   start: Int?,
   first_seen: Map<M, Int>,
+
+  // The periods that members sit out, besides their wait.
+  spans: Schedule<M>,
 }
   // This is what keeps every sum, and the difference between any two, inside an Int.
   claim every _, members in @amounts { volume_of(members) <= max_volume }
@@ -102,7 +109,20 @@ pub fn Panel.new(records: [Record<M, P>], wait: Size) -> Panel<M, P> fails Probl
   }
 
   start = records.map(record => record.period.number()).min()
-  Panel { wait, amounts, start, first_seen: intake.first_periods(records) }
+  first_seen = intake.first_periods(records)
+  Panel { wait, amounts, start, first_seen, spans: Schedule.new([]) }
+}
+
+// Has members sit out these spans, as well as any that were set aside before. They can be in any
+// order, and may overlap or reach beyond the records. If one is refused, none is set aside.
+pub fn Panel.set_aside(edit self, spans: [Span<M, P>]) fails SpanProblem {
+  for at, given in spans {
+    stretch = given.stretch()
+    if stretch.last < stretch.first { fail SpanProblem.ends_before_start(at) }
+    if not @first_seen.has(given.member) { fail SpanProblem.unknown_member(at) }
+  }
+
+  @spans.add(spans.map(given => (given.member, given.stretch())))
 }
 
 // What a member recorded in a period, or none if it was absent.
@@ -134,21 +154,24 @@ pub fn Panel.standing(self, member: M, from: P, to: P) -> Standing? {
   claim (result == :departure) == (was_present and not is_present)
   claim (result == :continuing or result == :excluded) == (was_present and is_present)
   claim (result == :continuing)
-    == (was_present
-      and is_present
-      and @has_waited(member, from.number())
-      and @has_waited(member, to.number()))
+    == (was_present and is_present and not @sits_out(member, from) and not @sits_out(member, to))
 
   match (@amount(member, from) is not none, @amount(member, to) is not none) {
     (false, false) => none
     (false, true) => :arrival
     (true, false) => :departure
-    (true, true) => if @has_waited(member, min(from.number(), to.number())) {
+    (true, true) => if @is_comparable(member, from.number(), to.number()) {
       :continuing
     } else {
       :excluded
     }
   }
+}
+
+// Whether a member sits out neither of the periods that have these numbers.
+fn Panel.is_comparable(self, member: M, from: Int, to: Int) -> Bool {
+  if @spans.has(member, from) or @spans.has(member, to) { return false }
+  @has_waited(member, min(from, to))
 }
 
 // Whether a member's wait is over by the period that has this number.
@@ -158,7 +181,7 @@ fn Panel.has_waited(self, member: M, number: Int) -> Bool {
 }
 
 // Splits the change between any two periods, such as a month and the same month a year later. A
-// period with no records has no members. A newcomer's wait has to be over by the earlier period.
+// period with no records has no members. A member is comparable only if it sits out neither period.
 pub fn Panel.compare(self, from: P, to: P) -> Comparison<M, P> {
   claim never panics
   claim result.from == from and result.to == to
@@ -321,6 +344,11 @@ pub fn Panel.index(self) -> List<Point<P>> fails IndexOverflow {
 
 // The periods that have at least one record.
 pub spec fn Panel.recorded_periods(self) -> [P] { @amounts.keys() }
+
+// What a member records in this period isn't compared with any other.
+pub spec fn Panel.sits_out(self, member: M, period: P) -> Bool {
+  @spans.has(member, period.number()) or not @has_waited(member, period.number())
+}
 
 // What the members that have one standing between `from` and `to` recorded in the period `side`.
 pub spec fn Panel.subtotal(self, side: P, from: P, to: P, standing: Standing) -> Int {

@@ -1,7 +1,7 @@
 // Compares the package with a slow model that works straight from the list of records.
 
 import big
-import like_for_like { Panel, Point, Reading, Record, Standing }
+import like_for_like { Panel, Point, Reading, Record, Span, Standing }
 
 type Row = Record<Int, Int>
 
@@ -10,11 +10,36 @@ type Member = Int where 0 <= it < 4
 type Month = Int where 0 <= it < 7
 type Wait = Int where 0 <= it <= 3
 
+// A span's ends can be just outside the records.
+type Edge = Int where -1 <= it <= 7
+
+data Rules { wait: Wait, spans: List<Span<Int, Int>> = [] }
+
+fn panel_of(rows: [Row], rules: Rules) -> Panel<Int, Int> {
+  var panel = Panel.new(rows, rules.wait)
+  panel.set_aside(rules.spans)
+  panel
+}
+
 fn recorded(rows: [Row], member: Int, period: Int) -> Int? {
   rows.first_where(row => row.member == member and row.period == period)?.amount
 }
 
-fn model_standing(rows: [Row], wait: Int, member: Int, from: Int, to: Int) -> Standing? {
+fn is_set_aside(rules: Rules, member: Int, period: Int) -> Bool {
+  rules.spans.any(span => span.member == member and span.first <= period <= (span.last else period))
+}
+
+fn is_waiting(rows: [Row], rules: Rules, member: Int, period: Int) -> Bool {
+  own = rows.filter(row => row.member == member)
+  is_newcomer = own.all(row => rows.any(other => other.period < row.period))
+  is_newcomer and not own.any(row => row.period + rules.wait <= period)
+}
+
+fn sits_out(rows: [Row], rules: Rules, member: Int, period: Int) -> Bool {
+  is_set_aside(rules, member, period) or is_waiting(rows, rules, member, period)
+}
+
+fn model_standing(rows: [Row], rules: Rules, member: Int, from: Int, to: Int) -> Standing? {
   was_there = recorded(rows, member, from) is not none
   is_there = recorded(rows, member, to) is not none
   if not was_there {
@@ -23,28 +48,27 @@ fn model_standing(rows: [Row], wait: Int, member: Int, from: Int, to: Int) -> St
 
   if not is_there { return :departure }
 
-  own = rows.filter(row => row.member == member)
-  is_newcomer = own.all(row => rows.any(other => other.period < row.period))
-  has_waited = own.any(row => row.period + wait <= from and row.period + wait <= to)
-  if is_newcomer and not has_waited { :excluded } else { :continuing }
+  is_excluded = sits_out(rows, rules, member, from) or sits_out(rows, rules, member, to)
+  if is_excluded { :excluded } else { :continuing }
 }
 
 // The records of one side that belong to the members with this standing.
 fn model_side(
   rows: [Row],
-  wait: Int,
+  rules: Rules,
   pair: (Int, Int),
   side: Int,
   standing: Standing,
 ) -> List<Row> {
   rows.filter(
-    row => row.period == side and model_standing(rows, wait, row.member, pair.0, pair.1) == standing
+    row => row.period == side
+      and model_standing(rows, rules, row.member, pair.0, pair.1) == standing
   )
 }
 
-fn model_growth(rows: [Row], wait: Int, pair: (Int, Int)) -> F64? {
-  before = model_side(rows, wait, pair, pair.0, :continuing).sum(row => row.amount)
-  after = model_side(rows, wait, pair, pair.1, :continuing).sum(row => row.amount)
+fn model_growth(rows: [Row], rules: Rules, pair: (Int, Int)) -> F64? {
+  before = model_side(rows, rules, pair, pair.0, :continuing).sum(row => row.amount)
+  after = model_side(rows, rules, pair, pair.1, :continuing).sum(row => row.amount)
   if before <= 0 { return none }
   big.Integer.from_int(100 * (after - before)).divide_to_float(big.Integer.from_int(before))
 }
@@ -59,13 +83,13 @@ fn model_periods(rows: [Row]) -> List<Int> {
   periods
 }
 
-fn model_index(rows: [Row], wait: Int) -> List<Point<Int>> {
+fn model_index(rows: [Row], rules: Rules) -> List<Point<Int>> {
   var points = List<Point<Int>>(), base = 0
   var top = big.Integer.from_int(100), bottom = big.Integer.from_int(1)
   for period in model_periods(rows) {
     pair = (period - 1, period)
-    comparable = model_side(rows, wait, pair, period, :continuing)
-    before = model_side(rows, wait, pair, period - 1, :continuing).sum(row => row.amount)
+    comparable = model_side(rows, rules, pair, period, :continuing)
+    before = model_side(rows, rules, pair, period - 1, :continuing).sum(row => row.amount)
     after = comparable.sum(row => row.amount)
     reading: Reading = if points.is_empty() {
       :start
@@ -92,8 +116,8 @@ fn model_index(rows: [Row], wait: Int) -> List<Point<Int>> {
   points
 }
 
-fn expect_same_as_model(rows: [Row], wait: Wait) {
-  panel = Panel.new(rows, wait)
+fn expect_same_as_model(rows: [Row], rules: Rules) {
+  panel = panel_of(rows, rules)
   for from in 0..7 {
     for to in 0..7 {
       split = panel.compare(from, to)
@@ -101,10 +125,10 @@ fn expect_same_as_model(rows: [Row], wait: Wait) {
       expect split.before == rows.filter(row => row.period == from).sum(row => row.amount)
       expect split.after == rows.filter(row => row.period == to).sum(row => row.amount)
       expect Standing.all.sum(standing => split.part(standing).change()) == split.change()
-      expect split.growth_percent() == model_growth(rows, wait, (from, to))
+      expect split.growth_percent() == model_growth(rows, rules, (from, to))
       for standing in Standing.all {
-        before = model_side(rows, wait, (from, to), from, standing)
-        after = model_side(rows, wait, (from, to), to, standing)
+        before = model_side(rows, rules, (from, to), from, standing)
+        after = model_side(rows, rules, (from, to), to, standing)
         listed = if standing == :arrival { after } else { before }
         expect split.part(standing).members == listed.map(row => row.member)
         expect split.part(standing).before == before.sum(row => row.amount)
@@ -117,7 +141,7 @@ fn expect_same_as_model(rows: [Row], wait: Wait) {
   expect panel.periods() == periods
   expect panel.changes()
     == List.filled_by(max(periods.size - 1, 0), at => panel.compare(periods[at], periods[at + 1]))
-  expect panel.index() == model_index(rows, wait)
+  expect panel.index() == model_index(rows, rules)
 }
 
 test "records in any order agree with the model" (cells: List<(Member, Month, i32)>, wait: Wait) {
@@ -131,11 +155,11 @@ test "records in any order agree with the model" (cells: List<(Member, Month, i3
     }
   }
 
-  expect_same_as_model(rows, wait)
+  expect_same_as_model(rows, Rules { wait })
 }
 
 // A full grid with few zeros and no refunds makes long chains, which the test above seldom does.
-test "busy records agree with the model" (grid: [[u8; 7]; 4], wait: Wait) {
+fn busy_rows(grid: [[u8; 7]; 4]) -> List<Row> {
   var rows = List<Row>()
   for member, cells in grid {
     for period, cell in cells {
@@ -145,7 +169,38 @@ test "busy records agree with the model" (grid: [[u8; 7]; 4], wait: Wait) {
     }
   }
 
-  expect_same_as_model(rows, wait)
+  rows
+}
+
+test "busy records agree with the model" (grid: [[u8; 7]; 4], wait: Wait) {
+  expect_same_as_model(busy_rows(grid), Rules { wait })
+}
+
+// The spans that are accepted. Each of the others has to be refused, for the right reason.
+fn sound_spans(rows: [Row], drawn: [(Member, Edge, Edge?)]) -> List<Span<Int, Int>> {
+  var spans = List<Span<Int, Int>>()
+  for (member, first, last) in drawn {
+    span = Span<Int, Int> { member, first, last }
+    rules = Rules { wait: 0, spans: spans + [span] }
+    if last is some(end) and end < first {
+      expect panel_of(rows, rules) fails :ends_before_start(at) and at == spans.size
+    } else if rows.all(row => row.member != member) {
+      expect panel_of(rows, rules) fails :unknown_member(at) and at == spans.size
+    } else {
+      spans.push(span)
+    }
+  }
+
+  spans
+}
+
+test "members that sit out agree with the model" (
+  grid: [[u8; 7]; 4],
+  wait: Wait,
+  drawn: [(Member, Edge, Edge?); 4],
+) {
+  rows = busy_rows(grid)
+  expect_same_as_model(rows, Rules { wait, spans: sound_spans(rows, drawn) })
 }
 
 test "every small history agrees with the model" {
@@ -160,7 +215,7 @@ test "every small history agrees with the model" {
     }
 
     for wait in 0..=2 {
-      expect Panel.new(rows, wait).index() == model_index(rows, wait)
+      expect Panel.new(rows, wait).index() == model_index(rows, Rules { wait })
     }
   }
 }

@@ -1,0 +1,114 @@
+// Members that are set aside, returning or leaving.
+
+import like_for_like { Panel, Part, Reading, Record, Span, SpanProblem }
+import time
+
+const nobody = Reading.broken(:no_comparable_members)
+
+// The rows are the members A, B, C and so on, and have their amounts for each period from 1 on.
+fn records_of(rows: [List<Int?>]) -> List<Record<Text, Int>> {
+  var records = List<Record<Text, Int>>()
+  for at, row in rows {
+    for before, cell in row {
+      if cell is some(amount) {
+        records.push(Record { member: "ABCDE"[at..at + 1], period: before + 1, amount })
+      }
+    }
+  }
+
+  records
+}
+
+fn panel_of(
+  rows: [List<Int?>],
+  spans: [(Str, Int, Int?)] = [],
+  wait: Size = 0,
+) -> Panel<Text, Int> {
+  var panel = Panel.new(records_of(rows), wait)
+  panel.set_aside(spans.map(((member, first, last)) => Span<Text, Int> { member, first, last }))
+  panel
+}
+
+fn part(members: List<Text>, before: Int, after: Int) -> Part<Text> {
+  Part { members, before, after }
+}
+
+fn readings(panel: Panel<Text, Int>) -> List<Reading> { panel.index().map(point => point.reading) }
+
+test "a refit stays in the totals, and out of the growth and the index" {
+  panel = panel_of([[100, 110, 121, 121], [200, 80, 200, 200]], [("B", 2, 2)])
+  into = panel.compare(1, 2)
+  expect into.before == 300 and into.after == 190 and into.growth_percent() == 10.0
+  expect into.continuing == part(["A"], 100, 110) and into.exclusions == part(["B"], 200, 80)
+  expect panel.compare(2, 3).exclusions == part(["B"], 80, 200)
+
+  across = panel.compare(1, 3)
+  expect across.continuing == part(["A", "B"], 300, 321) and across.growth_percent() == 7.0
+  expect readings(panel) == [:start, :linked(110.0), :linked(121.0), :linked(121.0)]
+}
+
+test "the index breaks on both sides of a period that everyone sits out" {
+  panel = panel_of([[100, 50, 100, 120]], [("A", 2, 2)])
+  expect panel.compare(1, 2).growth_percent() is none
+  expect readings(panel) == [:start, nobody, nobody, :linked(120.0)]
+  expect panel.index()[3].base == 3
+}
+
+test "spans overlap and reach beyond the records, and the wait runs on through them" {
+  panel = panel_of(
+    [[100, 100, 100, 100, 100], [none, 50, 60, 80, 100]],
+    [("B", 2, 3), ("B", -1_000_000_000_000, 2)],
+    wait: 2,
+  )
+
+  expect panel.compare(1, 2).arrivals == part(["B"], 0, 50)
+  expect panel.compare(3, 4).exclusions == part(["B"], 60, 80)
+  expect panel.compare(4, 5).continuing == part(["A", "B"], 180, 200)
+}
+
+test "the first faulty span is named, after any fault in the records" {
+  expect panel_of([[100, 100]], [("A", 1, 1), ("A", 2, 1), ("Z", 1, 1)]) fails :ends_before_start(1)
+  expect panel_of([[100, 100]], [("A", 1, 1), ("Z", 1, 1)]) fails :unknown_member(1)
+  expect panel_of([[100, 100]], [("Z", 1, none), ("A", 2, 1)]) fails :unknown_member(0)
+  expect panel_of([[100, 100]], [("Z", 2, 1)]) fails :ends_before_start(0)
+  expect panel_of([], [("A", 1, 1)]) fails :unknown_member(0)
+
+  // Spans are given to a panel, so these records never get as far as having any.
+  twice = records_of([[100, 100]]) + records_of([[none, 100]])
+  expect Panel.new(twice, wait: 0) fails :duplicate(2)
+}
+
+expect "{SpanProblem.ends_before_start(1)}" == "spans[1] ends before it starts"
+expect "{SpanProblem.unknown_member(0)}" == "spans[0] names a member that has no record"
+
+test "later spans add to earlier ones, and a list that's refused changes nothing" {
+  var panel = panel_of([[1, 1, 1, 1]], [("A", 1, 1)])
+  panel.set_aside([Span { member: "A", first: 4, last: none }])
+  refused: List<Span<Text, Int>> = [
+    Span { member: "A", first: 2, last: 2 },
+    Span { member: "Z", first: 2, last: 2 },
+  ]
+
+  expect panel.set_aside(refused) fails :unknown_member(1)
+  expect readings(panel) == [:start, nobody, :linked(100.0), nobody]
+}
+
+test "an open span reaches the last period that there can be" {
+  last = Int.max_value()
+  records = [last - 2, last - 1, last].map(period => Record { member: 1, period, amount: 5 })
+  var panel = Panel.new(records, wait: 0)
+  panel.set_aside([Span { member: 1, first: last, last: none }])
+  expect panel.index().map(point => point.reading) == [:start, :linked(100.0), nobody]
+}
+
+test "a span of months runs over the turn of the year" {
+  months = [(2026, 11), (2026, 12), (2027, 1), (2027, 2)].map(((year, month)) => time.YearMonth {
+    year,
+    month,
+  })
+
+  var panel = Panel.new(months.map(period => Record { member: 1, period, amount: 5 }), wait: 0)
+  panel.set_aside([Span { member: 1, first: months[1], last: months[2] }])
+  expect months.map(month => panel.standing(1, months[0], month) == :continuing)
+    == [true, false, false, true]
+}
