@@ -3,6 +3,7 @@
 
 pub module
 
+import ./absences
 import ./comparison { Entry }
 import ./index { Fraction }
 import ./intake { has_duplicate, is_misnumbered, names_first_fault, sum_in, volume, volume_of }
@@ -43,6 +44,8 @@ pub type Panel<M: Key + Copy + Owned, P: Period> {
 
   // The periods that members sit out, besides their wait.
   spans: Schedule<M>,
+  returning: Schedule<M>,
+  leaving: Schedule<M>,
 }
   // This is what keeps every sum, and the difference between any two, inside an Int.
   claim every _, members in @amounts { volume_of(members) <= max_volume }
@@ -53,7 +56,16 @@ pub type Panel<M: Key + Copy + Owned, P: Period> {
 // The records can be in any order. A newcomer sits out `wait` periods, counting from its first
 // record, so with a wait of 1 its opening period is never compared with a later one. The members of
 // the earliest period aren't newcomers.
-pub fn Panel.new(records: [Record<M, P>], wait: Size) -> Panel<M, P> fails Problem {
+//
+// Any member sits out `returning` periods each time that it comes back from an absence, counting
+// from its return. It also sits out the last `leaving` periods before each absence, whether or not
+// it comes back. Nobody leaves in the latest period.
+pub fn Panel.new(
+  records: [Record<M, P>],
+  wait: Size,
+  returning: Size = 0,
+  leaving: Size = 0,
+) -> Panel<M, P> fails Problem {
   spec has_bad_amount = has_duplicate(records)
     or any record in records { volume(records, record.period) > max_volume }
 
@@ -110,7 +122,15 @@ pub fn Panel.new(records: [Record<M, P>], wait: Size) -> Panel<M, P> fails Probl
 
   start = records.map(record => record.period.number()).min()
   first_seen = intake.first_periods(records)
-  Panel { wait, amounts, start, first_seen, spans: Schedule.new([]) }
+  Panel {
+    wait,
+    amounts,
+    start,
+    spans: Schedule.new([]),
+    returning: absences.after_returns(records, first_seen, returning),
+    leaving: absences.before_leavings(records, leaving),
+    first_seen,
+  }
 }
 
 // Has members sit out these spans, as well as any that were set aside before. They can be in any
@@ -171,6 +191,8 @@ pub fn Panel.standing(self, member: M, from: P, to: P) -> Standing? {
 // Whether a member sits out neither of the periods that have these numbers.
 fn Panel.is_comparable(self, member: M, from: Int, to: Int) -> Bool {
   if @spans.has(member, from) or @spans.has(member, to) { return false }
+  if @returning.has(member, from) or @returning.has(member, to) { return false }
+  if @leaving.has(member, from) or @leaving.has(member, to) { return false }
   @has_waited(member, min(from, to))
 }
 
@@ -347,7 +369,10 @@ pub spec fn Panel.recorded_periods(self) -> [P] { @amounts.keys() }
 
 // What a member records in this period isn't compared with any other.
 pub spec fn Panel.sits_out(self, member: M, period: P) -> Bool {
-  @spans.has(member, period.number()) or not @has_waited(member, period.number())
+  @spans.has(member, period.number())
+    or not @has_waited(member, period.number())
+    or @returning.has(member, period.number())
+    or @leaving.has(member, period.number())
 }
 
 // What the members that have one standing between `from` and `to` recorded in the period `side`.

@@ -13,10 +13,10 @@ type Wait = Int where 0 <= it <= 3
 // A span's ends can be just outside the records.
 type Edge = Int where -1 <= it <= 7
 
-data Rules { wait: Wait, spans: List<Span<Int, Int>> = [] }
+data Rules { wait: Wait, returning: Wait = 0, leaving: Wait = 0, spans: List<Span<Int, Int>> = [] }
 
 fn panel_of(rows: [Row], rules: Rules) -> Panel<Int, Int> {
-  var panel = Panel.new(rows, rules.wait)
+  var panel = Panel.new(rows, rules.wait, rules.returning, rules.leaving)
   panel.set_aside(rules.spans)
   panel
 }
@@ -35,8 +35,29 @@ fn is_waiting(rows: [Row], rules: Rules, member: Int, period: Int) -> Bool {
   is_newcomer and not own.any(row => row.period + rules.wait <= period)
 }
 
+fn is_returning(rows: [Row], rules: Rules, member: Int, period: Int) -> Bool {
+  rows.any(
+    row => row.member == member
+      and recorded(rows, member, row.period - 1) is none
+      and rows.any(other => other.member == member and other.period < row.period)
+      and row.period <= period < row.period + rules.returning
+  )
+}
+
+fn is_leaving(rows: [Row], rules: Rules, member: Int, period: Int) -> Bool {
+  rows.any(
+    row => row.member == member
+      and recorded(rows, member, row.period + 1) is none
+      and rows.any(other => other.period > row.period)
+      and row.period - rules.leaving < period <= row.period
+  )
+}
+
 fn sits_out(rows: [Row], rules: Rules, member: Int, period: Int) -> Bool {
-  is_set_aside(rules, member, period) or is_waiting(rows, rules, member, period)
+  is_set_aside(rules, member, period)
+    or is_waiting(rows, rules, member, period)
+    or is_returning(rows, rules, member, period)
+    or is_leaving(rows, rules, member, period)
 }
 
 fn model_standing(rows: [Row], rules: Rules, member: Int, from: Int, to: Int) -> Standing? {
@@ -197,10 +218,14 @@ fn sound_spans(rows: [Row], drawn: [(Member, Edge, Edge?)]) -> List<Span<Int, In
 test "members that sit out agree with the model" (
   grid: [[u8; 7]; 4],
   wait: Wait,
+  returning: Wait,
+  leaving: Wait,
   drawn: [(Member, Edge, Edge?); 4],
+  turn: u8,
 ) {
-  rows = busy_rows(grid)
-  expect_same_as_model(rows, Rules { wait, spans: sound_spans(rows, drawn) })
+  // The records are out of order, and begin anywhere in the grid.
+  rows = busy_rows(grid).sorted_by(row => (row.period * 3 + row.member * 5 + turn) % 7)
+  expect_same_as_model(rows, Rules { wait, returning, leaving, spans: sound_spans(rows, drawn) })
 }
 
 test "every small history agrees with the model" {
@@ -216,6 +241,25 @@ test "every small history agrees with the model" {
 
     for wait in 0..=2 {
       expect Panel.new(rows, wait).index() == model_index(rows, Rules { wait })
+    }
+  }
+}
+
+test "every small pattern of absences agrees with the model" {
+  // Each of two members is absent or present in each of five periods.
+  for pattern in 0..1 << 10 {
+    var rows = List<Row>()
+    for cell in 0..10 {
+      if ((pattern >> cell) & 1) == 1 {
+        rows.push(Row { member: cell / 5, period: cell % 5, amount: 1 + cell * cell })
+      }
+    }
+
+    for returning in 0..=2 {
+      for leaving in 0..=2 {
+        rules = Rules { wait: 1, returning, leaving }
+        expect panel_of(rows, rules).index() == model_index(rows, rules)
+      }
     }
   }
 }

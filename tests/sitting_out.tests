@@ -23,8 +23,10 @@ fn panel_of(
   rows: [List<Int?>],
   spans: [(Str, Int, Int?)] = [],
   wait: Size = 0,
+  returning: Size = 0,
+  leaving: Size = 0,
 ) -> Panel<Text, Int> {
-  var panel = Panel.new(records_of(rows), wait)
+  var panel = Panel.new(records_of(rows), wait, returning, leaving)
   panel.set_aside(spans.map(((member, first, last)) => Span<Text, Int> { member, first, last }))
   panel
 }
@@ -111,4 +113,71 @@ test "a span of months runs over the turn of the year" {
   panel.set_aside([Span { member: 1, first: months[1], last: months[2] }])
   expect months.map(month => panel.standing(1, months[0], month) == :continuing)
     == [true, false, false, true]
+}
+
+test "a shop's closing month is left out" {
+  rows: List<List<Int?>> = [[100, 100, 100, 100], [100, 100, 50, none]]
+  panel = panel_of(rows, leaving: 1)
+  expect panel.compare(2, 3).exclusions == part(["B"], 100, 50)
+  expect panel.compare(3, 4).departures == part(["B"], 50, 0)
+  expect panel.compare(3, 4).continuing == part(["A"], 100, 100)
+  expect readings(panel) == [:start, :linked(100.0), :linked(100.0), :linked(100.0)]
+  expect readings(panel_of(rows)) == [:start, :linked(100.0), :linked(75.0), :linked(75.0)]
+}
+
+test "a member sits out the periods after its return, but not those after its first record" {
+  panel = panel_of([[100, 100, 100, 100, 100, 100], [100, none, 40, 70, 100, 110]], returning: 2)
+  expect panel.compare(2, 3).arrivals == part(["B"], 0, 40)
+  expect panel.compare(3, 4).exclusions == part(["B"], 40, 70)
+  expect panel.compare(4, 5).exclusions == part(["B"], 70, 100)
+  expect panel.compare(4, 1).exclusions == part(["B"], 70, 100)
+  expect panel.standing("B", 1, 5) == :continuing and panel.standing("B", 5, 6) == :continuing
+  expect readings(panel)
+    == [:start, :linked(100.0), :linked(100.0), :linked(100.0), :linked(100.0), :linked(105.0)]
+}
+
+test "a period with no records is an absence for everyone" {
+  panel = panel_of([[100, 110, 55, none, 60, 100, 105]], returning: 1, leaving: 1)
+  expect readings(panel) == [:start, :linked(110.0), nobody, nobody, nobody, nobody, :linked(105.0)]
+  expect panel.index()[6].base == 6
+  expect panel.compare(2, 6).continuing == part(["A"], 110, 100)
+}
+
+test "a later period can reveal a leaving, and so revise the index" {
+  expect readings(panel_of([[100, 100], [100, 50]], leaving: 1))[1] == :linked(75.0)
+  expect readings(panel_of([[100, 100, 100], [100, 50]], leaving: 1))[1] == :linked(100.0)
+}
+
+test "the largest counts don't overflow at either end of time" {
+  (first, last) = (Int.min_value(), Int.max_value())
+  records =
+    [first, first + 1, last - 1, last].map(period => Record { member: 1, period, amount: 5 })
+  returning = Panel.new(records, wait: 0, returning: 1 << 56)
+  expect returning.standing(1, first, first + 1) == :continuing
+  expect returning.standing(1, first, last) == :excluded
+
+  leaving = Panel.new(records, wait: 0, leaving: 1 << 56)
+  expect leaving.standing(1, last - 1, last) == :continuing
+  expect leaving.standing(1, first, last) == :excluded
+}
+
+// Each of twenty shops takes 100 a month for five years, apart from three months of its own.
+fn refitted(months: [Int?; 3]) -> List<Record<Int, Int>> {
+  var records = List<Record<Int, Int>>()
+  for member in 0..20 {
+    for period in 0..60 {
+      sales = months.get(period - 5 - 2 * member) else some(100)
+      if sales is some(amount) { records.push(Record { member, period, amount }) }
+    }
+  }
+
+  records
+}
+
+test "flat sales end at 100, whether shops shut or reopen in the middle of a month" {
+  (shut, reopened) = (refitted([50, none, 100]), refitted([100, none, 50]))
+  expect Panel.new(shut, wait: 0).index()[59].reading is :linked(low) and low < 60.0
+  expect Panel.new(reopened, wait: 0).index()[59].reading is :linked(high) and high > 160.0
+  expect Panel.new(shut, wait: 0, leaving: 1).index()[59].reading == :linked(100.0)
+  expect Panel.new(reopened, wait: 0, returning: 1).index()[59].reading == :linked(100.0)
 }
