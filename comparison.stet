@@ -14,7 +14,19 @@ pub type Standing =
   // It's in both periods, but sits out one or both.
   | excluded
 
-// The members that have one standing, and what they recorded on each side.
+// Why a member is an exclusion. It's the first of these that applies in either period.
+pub table Reason | message: Str {
+  set_aside      | "set aside"
+  newcomer       | "newcomer"
+  returning      | "returning"
+  leaving        | "leaving"
+}
+
+pub Reason is Shown {
+  fn text(self) -> Text { @message }
+}
+
+// The members that have one standing or one reason, and what they recorded on each side.
 pub data Part<M: Owned> { members: List<M> = [], before: Int = 0, after: Int = 0 }
 
 pub fn Part.change(self) -> Int { @after - @before }

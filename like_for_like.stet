@@ -17,6 +17,7 @@ pub type Problem = intake.Problem
 pub type Span<M: Key + Copy + Owned, P: Period> = span.Span<M, P>
 pub type SpanProblem = span.SpanProblem
 pub type Standing = comparison.Standing
+pub type Reason = comparison.Reason
 pub type Part<M: Owned> = comparison.Part<M>
 pub type Comparison<M: Owned, P: Period> = comparison.Comparison<M, P>
 pub type Point<P: Period> = index.Point<P>
@@ -180,7 +181,7 @@ pub fn Panel.standing(self, member: M, from: P, to: P) -> Standing? {
     (false, false) => none
     (false, true) => :arrival
     (true, false) => :departure
-    (true, true) => if @is_comparable(member, from.number(), to.number()) {
+    (true, true) => if @reason_to_sit_out(member, from.number(), to.number()) is none {
       :continuing
     } else {
       :excluded
@@ -188,12 +189,18 @@ pub fn Panel.standing(self, member: M, from: P, to: P) -> Standing? {
   }
 }
 
-// Whether a member sits out neither of the periods that have these numbers.
-fn Panel.is_comparable(self, member: M, from: Int, to: Int) -> Bool {
-  if @spans.has(member, from) or @spans.has(member, to) { return false }
-  if @returning.has(member, from) or @returning.has(member, to) { return false }
-  if @leaving.has(member, from) or @leaving.has(member, to) { return false }
-  @has_waited(member, min(from, to))
+// Why a member is an exclusion between two periods, or none if it isn't one.
+pub fn Panel.reason(self, member: M, from: P, to: P) -> Reason? {
+  if @amount(member, from) is none or @amount(member, to) is none { return none }
+  @reason_to_sit_out(member, from.number(), to.number())
+}
+
+// The first reason that a member has to sit out either of the periods that have these numbers.
+fn Panel.reason_to_sit_out(self, member: M, from: Int, to: Int) -> Reason? {
+  if @spans.has(member, from) or @spans.has(member, to) { return :set_aside }
+  if not @has_waited(member, min(from, to)) { return :newcomer }
+  if @returning.has(member, from) or @returning.has(member, to) { return :returning }
+  if @leaving.has(member, from) or @leaving.has(member, to) { :leaving } else { none }
 }
 
 // Whether a member's wait is over by the period that has this number.
@@ -243,6 +250,13 @@ pub fn Panel.compare(self, from: P, to: P) -> Comparison<M, P> {
     departures: comparison.gather(before, after, :departure),
     exclusions: comparison.gather(before, after, :excluded),
   }
+}
+
+// Those of `compare(from, to).exclusions` that have this reason, in the same order.
+pub fn Panel.exclusions(self, from: P, to: P, reason: Reason) -> Part<M> {
+  before = @entries(from, from, to).filter(entry => @reason(entry.member, from, to) == reason)
+  after = @entries(to, from, to).filter(entry => @reason(entry.member, from, to) == reason)
+  comparison.gather(before, after, :excluded)
 }
 
 // The members of the period `side`, which is `from` or `to`, and where each stands between the two.

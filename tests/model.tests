@@ -1,7 +1,7 @@
 // Compares the package with a slow model that works straight from the list of records.
 
 import big
-import like_for_like { Panel, Point, Reading, Record, Span, Standing }
+import like_for_like { Panel, Point, Reading, Reason, Record, Span, Standing }
 
 type Row = Record<Int, Int>
 
@@ -53,11 +53,12 @@ fn is_leaving(rows: [Row], rules: Rules, member: Int, period: Int) -> Bool {
   )
 }
 
-fn sits_out(rows: [Row], rules: Rules, member: Int, period: Int) -> Bool {
-  is_set_aside(rules, member, period)
-    or is_waiting(rows, rules, member, period)
-    or is_returning(rows, rules, member, period)
-    or is_leaving(rows, rules, member, period)
+fn model_reason(rows: [Row], rules: Rules, member: Int, pair: [Int]) -> Reason? {
+  if pair.any(period => recorded(rows, member, period) is none) { return none }
+  if pair.any(period => is_set_aside(rules, member, period)) { return :set_aside }
+  if pair.any(period => is_waiting(rows, rules, member, period)) { return :newcomer }
+  if pair.any(period => is_returning(rows, rules, member, period)) { return :returning }
+  if pair.any(period => is_leaving(rows, rules, member, period)) { :leaving } else { none }
 }
 
 fn model_standing(rows: [Row], rules: Rules, member: Int, from: Int, to: Int) -> Standing? {
@@ -69,8 +70,7 @@ fn model_standing(rows: [Row], rules: Rules, member: Int, from: Int, to: Int) ->
 
   if not is_there { return :departure }
 
-  is_excluded = sits_out(rows, rules, member, from) or sits_out(rows, rules, member, to)
-  if is_excluded { :excluded } else { :continuing }
+  if model_reason(rows, rules, member, [from, to]) is none { :continuing } else { :excluded }
 }
 
 // The records of one side that belong to the members with this standing.
@@ -137,6 +137,19 @@ fn model_index(rows: [Row], rules: Rules) -> List<Point<Int>> {
   points
 }
 
+fn expect_same_reasons(rows: [Row], rules: Rules, panel: Panel<Int, Int>, from: Int, to: Int) {
+  reasons = List.filled_by(4, member => model_reason(rows, rules, member, [from, to]))
+  expect List.filled_by(4, member => panel.reason(member, from, to)) == reasons
+  for reason in Reason.all {
+    before = rows.filter(row => row.period == from and reasons[row.member] == reason)
+    after = rows.filter(row => row.period == to and reasons[row.member] == reason)
+    part = panel.exclusions(from, to, reason)
+    expect part.members == before.map(row => row.member)
+    expect part.before == before.sum(row => row.amount)
+    expect part.after == after.sum(row => row.amount)
+  }
+}
+
 fn expect_same_as_model(rows: [Row], rules: Rules) {
   panel = panel_of(rows, rules)
   for from in 0..7 {
@@ -155,6 +168,8 @@ fn expect_same_as_model(rows: [Row], rules: Rules) {
         expect split.part(standing).before == before.sum(row => row.amount)
         expect split.part(standing).after == after.sum(row => row.amount)
       }
+
+      expect_same_reasons(rows, rules, panel, from, to)
     }
   }
 

@@ -1,6 +1,6 @@
 // Members that are set aside, returning or leaving.
 
-import like_for_like { Panel, Part, Reading, Record, Span, SpanProblem }
+import like_for_like { Panel, Part, Reading, Reason, Record, Span, SpanProblem }
 import time
 
 const nobody = Reading.broken(:no_comparable_members)
@@ -42,7 +42,10 @@ test "a refit stays in the totals, and out of the growth and the index" {
   into = panel.compare(1, 2)
   expect into.before == 300 and into.after == 190 and into.growth_percent() == 10.0
   expect into.continuing == part(["A"], 100, 110) and into.exclusions == part(["B"], 200, 80)
+  expect panel.exclusions(1, 2, :set_aside) == into.exclusions
   expect panel.compare(2, 3).exclusions == part(["B"], 80, 200)
+  expect panel.exclusions(2, 3, :set_aside) == part(["B"], 80, 200)
+  expect panel.reason("B", 1, 3) is none
 
   across = panel.compare(1, 3)
   expect across.continuing == part(["A", "B"], 300, 321) and across.growth_percent() == 7.0
@@ -65,6 +68,7 @@ test "spans overlap and reach beyond the records, and the wait runs on through t
 
   expect panel.compare(1, 2).arrivals == part(["B"], 0, 50)
   expect panel.compare(3, 4).exclusions == part(["B"], 60, 80)
+  expect panel.reason("B", 3, 4) == :set_aside
   expect panel.compare(4, 5).continuing == part(["A", "B"], 180, 200)
 }
 
@@ -119,6 +123,7 @@ test "a shop's closing month is left out" {
   rows: List<List<Int?>> = [[100, 100, 100, 100], [100, 100, 50, none]]
   panel = panel_of(rows, leaving: 1)
   expect panel.compare(2, 3).exclusions == part(["B"], 100, 50)
+  expect panel.reason("B", 2, 3) == :leaving and panel.reason("B", 3, 4) is none
   expect panel.compare(3, 4).departures == part(["B"], 50, 0)
   expect panel.compare(3, 4).continuing == part(["A"], 100, 100)
   expect readings(panel) == [:start, :linked(100.0), :linked(100.0), :linked(100.0)]
@@ -131,6 +136,7 @@ test "a member sits out the periods after its return, but not those after its fi
   expect panel.compare(3, 4).exclusions == part(["B"], 40, 70)
   expect panel.compare(4, 5).exclusions == part(["B"], 70, 100)
   expect panel.compare(4, 1).exclusions == part(["B"], 70, 100)
+  expect [(3, 4), (4, 5), (4, 1)].all(((from, to)) => panel.reason("B", from, to) == :returning)
   expect panel.standing("B", 1, 5) == :continuing and panel.standing("B", 5, 6) == :continuing
   expect readings(panel)
     == [:start, :linked(100.0), :linked(100.0), :linked(100.0), :linked(100.0), :linked(105.0)]
@@ -181,3 +187,35 @@ test "flat sales end at 100, whether shops shut or reopen in the middle of a mon
   expect Panel.new(shut, wait: 0, leaving: 1).index()[59].reading == :linked(100.0)
   expect Panel.new(reopened, wait: 0, returning: 1).index()[59].reading == :linked(100.0)
 }
+
+test "each exclusion has the first reason that applies, in either direction" {
+  panel = panel_of(
+    [
+      [100, 100, 100, 110, 110],
+      [10, 10, 10, 20, none],
+      [none, none, 30, 50, none],
+      [5, none, 7, 11, none],
+      [40, 40, 40, 15, none],
+    ],
+    [("B", 4, none)],
+    wait: 1,
+    returning: 1,
+    leaving: 1,
+  )
+
+  split = panel.compare(3, 4)
+  expect split.before == 187 and split.after == 206 and split.growth_percent() == 10.0
+  expect split.continuing.members == ["A"]
+  expect split.exclusions == part(["B", "C", "D", "E"], 87, 96)
+
+  parts = Reason.all.map(reason => panel.exclusions(3, 4, reason))
+  expect parts
+    == [part(["B"], 10, 20), part(["C"], 30, 50), part(["D"], 7, 11), part(["E"], 40, 15)]
+  expect parts.map(excluded => excluded.change()) == [10, 20, 4, -25]
+
+  (from, to) = each((3, 4), (4, 3))
+  expect ["A", "B", "C", "D", "E", "Z"].map(member => panel.reason(member, from, to))
+    == [none, :set_aside, :newcomer, :returning, :leaving, none]
+}
+
+expect Reason.all.map(reason => "{reason}") == ["set aside", "newcomer", "returning", "leaving"]
