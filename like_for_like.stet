@@ -197,10 +197,10 @@ pub fn Panel.reason(self, member: M, from: P, to: P) -> Reason? {
 
 // The first reason that a member has to sit out either of the periods that have these numbers.
 fn Panel.reason_to_sit_out(self, member: M, from: Int, to: Int) -> Reason? {
-  if @spans.has(member, from) or @spans.has(member, to) { return :set_aside }
+  if @spans.has_either(member, from, to) { return :set_aside }
   if not @has_waited(member, min(from, to)) { return :newcomer }
-  if @returning.has(member, from) or @returning.has(member, to) { return :returning }
-  if @leaving.has(member, from) or @leaving.has(member, to) { :leaving } else { none }
+  if @returning.has_either(member, from, to) { return :returning }
+  if @leaving.has_either(member, from, to) { :leaving } else { none }
 }
 
 // Whether a member's wait is over by the period that has this number.

@@ -35,10 +35,24 @@ pub fn Schedule.add(edit self, stretches: [(M, Stretch)]) {
 }
 
 // Whether one of a member's stretches covers the period that has this number.
-pub fn Schedule.has(self, member: M, number: Int) -> Bool {
-  claim result == (@by_member.get(member) is some(own) and is_covered(own, number))
+pub spec fn Schedule.has(self, member: M, number: Int) -> Bool {
+  @by_member.get(member) is some(stretches) and is_covered(stretches, number)
+}
+
+pub fn Schedule.has_either(self, member: M, from: Int, to: Int) -> Bool {
+  claim result == (@has(member, from) or @has(member, to))
+
+  // Even an empty Map would hash the member, and slow down callers who have no use for this rule.
+  if @by_member.is_empty() { return false }
 
   stretches = @by_member.get(member) else return false
+  search(stretches, from) or search(stretches, to)
+}
+
+fn search(stretches: [Stretch], number: Int) -> Bool {
+  proved require are_in_order(stretches)
+  claim result == is_covered(stretches, number)
+
   begun = stretches.partition_point(stretch => stretch.first <= number)
   begun > 0 and number <= stretches[begun - 1].last
 }

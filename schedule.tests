@@ -7,7 +7,7 @@ fn stretches_of(rows: [(Member, Number, Number)]) -> List<(Int, Stretch)> {
 
 test "a short stretch inside a long one doesn't hide the rest of it" {
   schedule = Schedule.new(stretches_of([(0, 3, 4), (0, 1, 6), (1, 0, 11), (0, 9, 9)]))
-  expect List.filled_by(12, number => number).filter(number => schedule.has(0, number))
+  expect List.filled_by(12, number => number).filter(number => schedule.has_either(0, number, 0))
     == [1, 2, 3, 4, 5, 6, 9]
 }
 
@@ -19,8 +19,9 @@ test "a schedule has just what its stretches cover" (
   schedule.add(stretches_of(added))
   for member in 0..=3 {
     for number in -1..=12 {
-      expect schedule.has(member, number)
-        == (rows + added).any(row => row.0 == member and row.1 <= number <= row.2)
+      expected = (rows + added).any(row => row.0 == member and row.1 <= number <= row.2)
+      expect schedule.has_either(member, number, -1) == expected
+      expect schedule.has_either(member, -1, number) == expected
     }
   }
 }
