@@ -119,6 +119,23 @@ pub spec fn Part.lists_each_once<M: Key + Owned>(self) -> Bool {
   }
 }
 
+// A comparison's exclusions, split by their reasons.
+pub data Explanation<M: Owned> {
+  set_aside: Part<M>,
+  newcomer: Part<M>,
+  returning: Part<M>,
+  leaving: Part<M>,
+}
+
+pub fn Explanation.part(self, reason: Reason) -> edit Part<M> {
+  match reason {
+    :set_aside => @set_aside
+    :newcomer => @newcomer
+    :returning => @returning
+    :leaving => @leaving
+  }
+}
+
 // One member's amount on one side of a comparison.
 pub data Entry<M: Owned> { member: M, amount: Int, standing: Standing }
 

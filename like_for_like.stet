@@ -20,6 +20,7 @@ pub type Standing = comparison.Standing
 pub type Reason = comparison.Reason
 pub type Part<M: Owned> = comparison.Part<M>
 pub type Comparison<M: Owned, P: Period> = comparison.Comparison<M, P>
+pub type Explanation<M: Owned> = comparison.Explanation<M>
 pub type Point<P: Period> = index.Point<P>
 pub type Reading = index.Reading
 pub type Break = index.Break
@@ -252,11 +253,38 @@ pub fn Panel.compare(self, from: P, to: P) -> Comparison<M, P> {
   }
 }
 
-// Those of `compare(from, to).exclusions` that have this reason, in the same order.
-pub fn Panel.exclusions(self, from: P, to: P, reason: Reason) -> Part<M> {
-  before = @entries(from, from, to).filter(entry => @reason(entry.member, from, to) == reason)
-  after = @entries(to, from, to).filter(entry => @reason(entry.member, from, to) == reason)
-  comparison.gather(before, after, :excluded)
+// Splits `compare(from, to).exclusions` by reason. The members keep their order.
+pub fn Panel.explain(self, from: P, to: P) -> Explanation<M> {
+  before = @entries(from, from, to)
+  after = @entries(to, from, to)
+  Explanation {
+    set_aside: @gather_excluded(before, after, from, to, :set_aside),
+    newcomer: @gather_excluded(before, after, from, to, :newcomer),
+    returning: @gather_excluded(before, after, from, to, :returning),
+    leaving: @gather_excluded(before, after, from, to, :leaving),
+  }
+}
+
+fn Panel.gather_excluded(
+  self,
+  before: [Entry<M>],
+  after: [Entry<M>],
+  from: P,
+  to: P,
+  reason: Reason,
+) -> Part<M> {
+  comparison.gather(
+    @with_reason(before, from, to, reason),
+    @with_reason(after, from, to, reason),
+    :excluded,
+  )
+}
+
+fn Panel.with_reason(self, entries: [Entry<M>], from: P, to: P, reason: Reason) -> List<Entry<M>> {
+  entries.filter(
+    entry => entry.standing == :excluded
+      and @reason_to_sit_out(entry.member, from.number(), to.number()) == reason
+  )
 }
 
 // The members of the period `side`, which is `from` or `to`, and where each stands between the two.

@@ -140,10 +140,11 @@ fn model_index(rows: [Row], rules: Rules) -> List<Point<Int>> {
 fn expect_same_reasons(rows: [Row], rules: Rules, panel: Panel<Int, Int>, from: Int, to: Int) {
   reasons = List.filled_by(4, member => model_reason(rows, rules, member, [from, to]))
   expect List.filled_by(4, member => panel.reason(member, from, to)) == reasons
+  explanation = panel.explain(from, to)
   for reason in Reason.all {
     before = rows.filter(row => row.period == from and reasons[row.member] == reason)
     after = rows.filter(row => row.period == to and reasons[row.member] == reason)
-    part = panel.exclusions(from, to, reason)
+    part = explanation.part(reason)
     expect part.members == before.map(row => row.member)
     expect part.before == before.sum(row => row.amount)
     expect part.after == after.sum(row => row.amount)

@@ -42,9 +42,9 @@ test "a refit stays in the totals, and out of the growth and the index" {
   into = panel.compare(1, 2)
   expect into.before == 300 and into.after == 190 and into.growth_percent() == 10.0
   expect into.continuing == part(["A"], 100, 110) and into.exclusions == part(["B"], 200, 80)
-  expect panel.exclusions(1, 2, :set_aside) == into.exclusions
+  expect panel.explain(1, 2).set_aside == into.exclusions
   expect panel.compare(2, 3).exclusions == part(["B"], 80, 200)
-  expect panel.exclusions(2, 3, :set_aside) == part(["B"], 80, 200)
+  expect panel.explain(2, 3).set_aside == part(["B"], 80, 200)
   expect panel.reason("B", 1, 3) is none
 
   across = panel.compare(1, 3)
@@ -208,7 +208,8 @@ test "each exclusion has the first reason that applies, in either direction" {
   expect split.continuing.members == ["A"]
   expect split.exclusions == part(["B", "C", "D", "E"], 87, 96)
 
-  parts = Reason.all.map(reason => panel.exclusions(3, 4, reason))
+  why = panel.explain(3, 4)
+  parts = [why.set_aside, why.newcomer, why.returning, why.leaving]
   expect parts
     == [part(["B"], 10, 20), part(["C"], 30, 50), part(["D"], 7, 11), part(["E"], 40, 15)]
   expect parts.map(excluded => excluded.change()) == [10, 20, 4, -25]
