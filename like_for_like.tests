@@ -195,3 +195,16 @@ test "a caller's own period decides what a gap is" {
 
   expect panel.changes().map(split => split.continuing.change()) == [3]
 }
+
+// This has to compile, since it's how a caller who has no spans handles every failure.
+fn position_of_fault(records: [Record<Int, Int>]) -> Int? {
+  _ = Panel.new(records, wait: 0) catch problem {
+    return match problem {
+      :duplicate(at) | :too_large(at) | :misnumbered(at) => at
+    }
+  }
+
+  none
+}
+
+expect position_of_fault([Record { member: 1, period: 1, amount: Int.max_value() }]) == 0

@@ -279,3 +279,33 @@ test "every small pattern of absences agrees with the model" {
     }
   }
 }
+
+// This compares two panels with each other, and not with the model.
+test "what a member records while it sits out moves only that period's total" (
+  grid: [[u8; 7]; 4],
+  wait: Wait,
+  returning: Wait,
+  leaving: Wait,
+  drawn: [(Member, Edge, Edge?); 2],
+  shift: i32,
+) {
+  rows = busy_rows(grid)
+  rules = Rules { wait, returning, leaving, spans: sound_spans(rows, drawn) }
+  panel = panel_of(rows, rules)
+
+  // A member that sits out a period isn't comparable even with itself in that period.
+  is_out = rows.map(row => panel.reason(row.member, row.period, row.period) is not none)
+  shifted = List.filled_by(rows.size, at => Row {
+    ..rows[at],
+    amount: rows[at].amount + if is_out[at] { Int(shift) } else { 0 },
+  })
+
+  other = panel_of(shifted, rules)
+  expect other.index() == panel.index()
+  for from in 0..7 {
+    expect other.total(from) == shifted.filter(row => row.period == from).sum(row => row.amount)
+    for to in 0..7 {
+      expect other.compare(from, to).growth_percent() == panel.compare(from, to).growth_percent()
+    }
+  }
+}
