@@ -115,6 +115,30 @@ pub fn Panel.new(
     }
   }
 
+  // Nobody is set aside yet, and the counts apply around each absence in the records.
+  claim if succeeds {
+    every member: M, number: Int { not result.spans.has(member, number) }
+  }
+
+  claim if succeeds {
+    every member: M, number: Int {
+      result.returning.has(member, number)
+        == absences.is_returning(records, returning, member, number)
+    }
+  }
+
+  claim if succeeds {
+    every member: M, number: Int {
+      result.leaving.has(member, number) == absences.is_leaving(records, leaving, member, number)
+    }
+  }
+
+  claim if succeeds {
+    every member: M {
+      result.knows(member) == any record in records { record.member == member }
+    }
+  }
+
   amounts = intake.amounts_by_period(records)
   prove every record in records { amounts.keys().has(record.period) }
   if period.find_misnumbered(amounts.keys()) is some(faulty) {
@@ -124,6 +148,14 @@ pub fn Panel.new(
 
   start = records.map(record => record.period.number()).min()
   first_seen = intake.first_periods(records)
+  prove every member, first in first_seen {
+    any record in records {
+      record.member == member
+        and record.period.number() == first
+        and (first == start) == every other in records { first <= other.period.number() }
+    }
+  }
+
   Panel {
     wait,
     amounts,
@@ -138,6 +170,26 @@ pub fn Panel.new(
 // Has members sit out these spans, as well as any that were set aside before. They can be in any
 // order, and may overlap or reach beyond the records. If one is refused, none is set aside.
 pub fn Panel.set_aside(edit self, spans: [Span<M, P>]) fails SpanProblem {
+  claim never panics
+  claim fails == any given in spans { given.is_backward() or not @knows(given.member) }
+  claim if fails SpanProblem(problem) {
+    match problem {
+      :ends_before_start(at) => @accepts_before(spans, at) and spans[at].is_backward()
+      :unknown_member(at) =>
+        @accepts_before(spans, at) and not spans[at].is_backward() and not @knows(spans[at].member)
+    }
+  }
+
+  claim if fails { identical(self, old self) }
+  claim identical(self, Panel { ..old self, spans: @spans })
+  claim if succeeds {
+    every member: M, number: Int {
+      @spans.has(member, number)
+        == ((old @spans).has(member, number)
+          or any given in spans { given.member == member and given.covers(number) })
+    }
+  }
+
   for at, given in spans {
     stretch = given.stretch()
     if stretch.last < stretch.first { fail SpanProblem.ends_before_start(at) }
@@ -192,6 +244,16 @@ pub fn Panel.standing(self, member: M, from: P, to: P) -> Standing? {
 
 // Why a member is an exclusion between two periods, or none if it isn't one.
 pub fn Panel.reason(self, member: M, from: P, to: P) -> Reason? {
+  claim never panics
+  claim (result is not none) == (@standing(member, from, to) == :excluded)
+  claim if result is some(given) {
+    (@applies(given, member, from) or @applies(given, member, to)) and every earlier: Reason {
+      if Int(earlier) < Int(given) {
+        not @applies(earlier, member, from) and not @applies(earlier, member, to)
+      }
+    }
+  }
+
   if @amount(member, from) is none or @amount(member, to) is none { return none }
   @reason_to_sit_out(member, from.number(), to.number())
 }
@@ -232,6 +294,11 @@ pub fn Panel.compare(self, from: P, to: P) -> Comparison<M, P> {
 
   claim every standing: Standing { result.part(standing).lists_each_once() }
 
+  // A part-month never passes for real change, whichever side it's on.
+  claim every member in result.continuing.members {
+    not @sits_out(member, from) and not @sits_out(member, to)
+  }
+
   claim every standing: Standing {
     result.part(standing).before == @subtotal(from, from, to, standing)
       and result.part(standing).after == @subtotal(to, from, to, standing)
@@ -255,8 +322,36 @@ pub fn Panel.compare(self, from: P, to: P) -> Comparison<M, P> {
 
 // Splits `compare(from, to).exclusions` by reason. The members keep their order.
 pub fn Panel.explain(self, from: P, to: P) -> Explanation<M> {
+  spec exclusions = @compare(from, to).exclusions
+
+  claim never panics
+  claim every reason: Reason { result.part(reason).is_within_limit() }
+  claim exclusions.before
+    == result.set_aside.before
+      + result.newcomer.before
+      + result.returning.before
+      + result.leaving.before
+  claim exclusions.after
+    == result.set_aside.after
+      + result.newcomer.after
+      + result.returning.after
+      + result.leaving.after
+
+  // One reason decides both where a member is listed and where each of its amounts goes.
+  claim every reason: Reason, member: M {
+    result.part(reason).members.has(member) == (@reason(member, from, to) == reason)
+  }
+
+  claim every reason: Reason { result.part(reason).lists_each_once() }
+  claim every reason: Reason {
+    result.part(reason).before == @excluded_for(from, from, to, reason)
+      and result.part(reason).after == @excluded_for(to, from, to, reason)
+  }
+
   before = @entries(from, from, to)
   after = @entries(to, from, to)
+  proof @reasons_share_the_exclusions(from, from, to)
+  proof @reasons_share_the_exclusions(to, from, to)
   Explanation {
     set_aside: @gather_excluded(before, after, from, to, :set_aside),
     newcomer: @gather_excluded(before, after, from, to, :newcomer),
@@ -273,14 +368,41 @@ fn Panel.gather_excluded(
   to: P,
   reason: Reason,
 ) -> Part<M> {
+  proved require identical(before, @entries(from, from, to))
+    and identical(after, @entries(to, from, to))
+  claim never panics
+  claim result.is_within_limit() and result.lists_each_once()
+  claim every member: M {
+    result.members.has(member) == (@reason(member, from, to) == reason)
+  }
+
+  claim result.before == @excluded_for(from, from, to, reason)
+    and result.after == @excluded_for(to, from, to, reason)
+
   comparison.gather(
-    @with_reason(before, from, to, reason),
-    @with_reason(after, from, to, reason),
+    @with_reason(before, from, from, to, reason),
+    @with_reason(after, to, from, to, reason),
     :excluded,
   )
 }
 
-fn Panel.with_reason(self, entries: [Entry<M>], from: P, to: P, reason: Reason) -> List<Entry<M>> {
+fn Panel.with_reason(
+  self,
+  entries: [Entry<M>],
+  side: P,
+  from: P,
+  to: P,
+  reason: Reason,
+) -> List<Entry<M>> {
+  proved require (side == from or side == to) and identical(entries, @entries(side, from, to))
+  claim comparison.has_each_member_once(result)
+  claim comparison.volume_of(result) <= max_volume
+  claim comparison.sum_of(result, :excluded) == @excluded_for(side, from, to, reason)
+  claim every member: M {
+    (@reason(member, from, to) == reason)
+      == any entry in result { entry.member == member and entry.standing == :excluded }
+  }
+
   entries.filter(
     entry => entry.standing == :excluded
       and @reason_to_sit_out(entry.member, from.number(), to.number()) == reason
@@ -411,10 +533,44 @@ pub spec fn Panel.recorded_periods(self) -> [P] { @amounts.keys() }
 
 // What a member records in this period isn't compared with any other.
 pub spec fn Panel.sits_out(self, member: M, period: P) -> Bool {
-  @spans.has(member, period.number())
-    or not @has_waited(member, period.number())
-    or @returning.has(member, period.number())
-    or @leaving.has(member, period.number())
+  @applies(:set_aside, member, period)
+    or @applies(:newcomer, member, period)
+    or @applies(:returning, member, period)
+    or @applies(:leaving, member, period)
+}
+
+// Whether a member has this reason to sit out a period, whatever others it has.
+pub spec fn Panel.applies(self, reason: Reason, member: M, period: P) -> Bool {
+  match reason {
+    :set_aside => @spans.has(member, period.number())
+    :newcomer => not @has_waited(member, period.number())
+    :returning => @returning.has(member, period.number())
+    :leaving => @leaving.has(member, period.number())
+  }
+}
+
+// The member has at least one record.
+pub spec fn Panel.knows(self, member: M) -> Bool { @first_seen.has(member) }
+
+// There's a span at this position, and none before it has a fault.
+spec fn Panel.accepts_before(self, spans: [Span<M, P>], at: Int) -> Bool {
+  0 <= at < spans.size
+    and every given in spans[..at] { not given.is_backward() and @knows(given.member) }
+}
+
+// What the members that are excluded for one reason between `from` and `to` recorded in `side`.
+pub spec fn Panel.excluded_for(self, side: P, from: P, to: P, reason: Reason) -> Int {
+  members = @amounts.get(side) else return 0
+  members.entry_list()
+    .sum(entry => if @reason(entry.key, from, to) == reason { entry.value } else { 0 })
+}
+
+proof fn Panel.reasons_share_the_exclusions(self, side: P, from: P, to: P) {
+  claim @subtotal(side, from, to, :excluded)
+    == @excluded_for(side, from, to, :set_aside)
+      + @excluded_for(side, from, to, :newcomer)
+      + @excluded_for(side, from, to, :returning)
+      + @excluded_for(side, from, to, :leaving)
 }
 
 // What the members that have one standing between `from` and `to` recorded in the period `side`.

@@ -28,7 +28,20 @@ pub fn Schedule.add(edit self, stretches: [(M, Stretch)]) {
         or any pair in stretches { pair.0 == member and pair.1.covers(number) })
   }
 
-  for member, pairs in stretches.group_by(pair => pair.0) {
+  groups = stretches.group_by(pair => pair.0)
+  for member, pairs in groups {
+    invariant every other: M, number: Int {
+      @has(other, number)
+        == ((old self).has(other, number)
+          or (not _rest.has(other)
+            and any pair in stretches { pair.0 == other and pair.1.covers(number) }))
+    }
+
+    prove every number: Int {
+      is_covered(pairs.map(pair => pair.1), number)
+        == any pair in stretches { pair.0 == member and pair.1.covers(number) }
+    }
+
     edit own = @by_member.get_or_insert(member, [])
     own = put_in_order(own + pairs.map(pair => pair.1))
   }
@@ -63,8 +76,16 @@ fn put_in_order(stretches: [Stretch]) -> List<Stretch> {
   claim are_in_order(result)
   claim every number: Int { is_covered(result, number) == is_covered(stretches, number) }
 
+  sorted = stretches.sorted_by(item => item.first)
   var kept = List<Stretch>()
-  for stretch in stretches.sorted_by(item => item.first) {
+  for at, stretch in sorted {
+    invariant are_in_order(kept)
+    invariant every done in kept {
+      every later in sorted[at..] { done.first <= later.first }
+    }
+
+    invariant every number: Int { is_covered(kept, number) == is_covered(sorted[..at], number) }
+
     if kept.last() is some(earlier) and stretch.last <= earlier.last { continue }
     kept.push(stretch)
   }
