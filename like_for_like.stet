@@ -502,6 +502,8 @@ pub fn Panel.index(self) -> List<Point<P>> fails IndexOverflow {
   for at in 1..periods.size {
     invariant points.size == at and chain.base == points[at - 1].base
     invariant chain.level == @exact_level(periods, at - 1)
+
+    // Every point so far reads rightly.
     invariant every done in 1..at { @reads_rightly(periods, done, points[done].reading) }
 
     (from, to) = (periods[at - 1], periods[at])
@@ -512,6 +514,7 @@ pub fn Panel.index(self) -> List<Point<P>> fails IndexOverflow {
       @standing(comparable.members[0], from, to) == :continuing
     }
 
+    // The part is empty just when nobody is comparable, which is how the claims word a break.
     prove comparable.members.is_empty()
       == every member: M { @standing(member, from, to) != :continuing }
     prove @break_between(from, to, chain.level)
@@ -521,6 +524,8 @@ pub fn Panel.index(self) -> List<Point<P>> fails IndexOverflow {
     }
 
     point = chain.advance(split)
+
+    // The new point reads rightly too, which keeps the invariant.
     prove @reads_rightly(periods, at, point.reading)
     points.push(point)
   }

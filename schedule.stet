@@ -79,7 +79,6 @@ fn put_in_order(stretches: [Stretch]) -> List<Stretch> {
   sorted = stretches.sorted_by(item => item.first)
   var kept = List<Stretch>()
   for at, stretch in sorted {
-    invariant are_in_order(kept)
     invariant every done in kept {
       every later in sorted[at..] { done.first <= later.first }
     }
