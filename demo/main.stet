@@ -1,8 +1,9 @@
 // Reports on a small chain of shops. Station opens in February, Harbour closes after March, and in
-// May the whole business moves to one outlet, which leaves nothing to compare.
+// May the whole business moves to one outlet, which leaves nothing to compare. Pier opens in July,
+// and the outlet shuts for half of September for a refit.
 
 import csv
-import like_for_like { Panel, Record, Reading, Standing, base_level }
+import like_for_like { Panel, Record, Reading, Reason, Span, Standing, base_level }
 import time
 
 type Usd = Decimal(2)
@@ -25,7 +26,11 @@ fn main() {
     .map(sale => Record { member: sale.shop, period: sale.month, amount: sale.sales.units })
 
   // A shop's opening month is seldom a full one, so it sits that out.
-  panel = Panel.new(records, wait: 1)
+  var panel = Panel.new(records, wait: 1)
+
+  // The refit's month stays in the totals, but isn't compared with the months around it.
+  refit = time.YearMonth { year: 2026, month: 9 }
+  panel.set_aside([Span { member: "Outlet", first: refit, last: refit }])
 
   var rows: List<List<Text>> = [
     ["month", "change", "continuing", "arrivals", "departures", "exclusions"],
@@ -44,5 +49,16 @@ fn main() {
   for point in panel.index() {
     total = Usd.units(panel.total(point.period)).text()
     Console.print("{point.period}{total.pad_start(12)}  {describe(point.reading)}")
+  }
+
+  Console.print("\nmonth      excluded  why")
+  for split in panel.changes() {
+    explanation = panel.explain(split.from, split.to)
+    for reason in Reason.all {
+      part = explanation.part(reason)
+      if part.members.is_empty() { continue }
+      change = Usd.units(part.change()).text()
+      Console.print("{split.to}{change.pad_start(12)}  {reason}: {part.members.join(", ")}")
+    }
   }
 }

@@ -12,3 +12,10 @@ Station,2026-04,735.00
 Outlet,2026-05,2100.00
 Outlet,2026-06,2400.00
 Outlet,2026-07,2520.00
+Pier,2026-07,300.00
+Outlet,2026-08,2520.00
+Pier,2026-08,800.00
+Outlet,2026-09,1100.00
+Pier,2026-09,816.00
+Outlet,2026-10,2600.00
+Pier,2026-10,840.00
