@@ -294,7 +294,7 @@ pub fn Panel.compare(self, from: P, to: P) -> Comparison<M, P> {
 
   claim every standing: Standing { result.part(standing).lists_each_once() }
 
-  // A part-month never passes for real change, whichever side it's on.
+  // What a member records while it sits out never passes for real change, on either side.
   claim every member in result.continuing.members {
     not @sits_out(member, from) and not @sits_out(member, to)
   }
@@ -360,6 +360,7 @@ pub fn Panel.explain(self, from: P, to: P) -> Explanation<M> {
   }
 }
 
+// One reason's part, from the entries of the two periods.
 fn Panel.gather_excluded(
   self,
   before: [Entry<M>],
@@ -386,6 +387,7 @@ fn Panel.gather_excluded(
   )
 }
 
+// Those of the entries of the period `side` that are excluded for this reason.
 fn Panel.with_reason(
   self,
   entries: [Entry<M>],
