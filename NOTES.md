@@ -1,7 +1,7 @@
 # Notes
 
 ## Open questions about the spec
-1. **Do ten thousand spans have to take a few seconds even over half a million periods?** The index stays exact, as decided, so each change in its members makes every later level slower to work out. A span is two such changes. A million records with ten thousand spans take a few seconds at most up to about 100,000 periods, but two members over 500,000 periods can take 10 to 30 seconds, just as they do with that many absences. Rounding each level from close bounds would mend that with the same answers, but the proof that a level is rounded from the exact one would then say less.
+1. **Do ten thousand spans have to take a few seconds even over half a million periods?** The index stays exact, as decided, so each change in its members makes every later level slower to work out. A span is two such changes. A million records with ten thousand spans take a few seconds at most up to about 100,000 periods, but two members over 500,000 periods can take 4 to 25 seconds, just as they do with that many absences. Rounding each level from close bounds would mend that with the same answers, but the proof that a level is rounded from the exact one would then say less.
 
 ## Rules that must always hold
 1. The four parts of a change add up exactly to the difference between the two totals.
@@ -19,9 +19,3 @@
 - A part lists its members in the order of their records in `from`, and arrivals in the order of their records in `to`.
 - If several records are duplicates or too large, the failure names the first of them. A record that is both is a `:duplicate`.
 - `:misnumbered` is given only if there's neither of those faults. It names the first record of a period that is out of step with a later one, or with one that shares its number.
-- A span sets a member aside from its first period to its last, both included, or with no end. Spans come in any order, and may overlap or reach beyond the records.
-- A span is refused if it ends before it starts, or else if its member has no record at all. The failure names the first faulty span, and faults in the records come before it.
-- A member returns when it has a record, had none in the period before, and had one earlier. It sits out the returning count, starting with each return.
-- A member leaves when it has a record and none in the next period, unless that record is in the latest period of all. It sits out the leaving count, ending with that record.
-- Spans and counts apply to the members of the earliest period too. A period with no records is an absence for everyone, and the wait runs on while a member sits out.
-- An exclusion's reason is the first of these that applies in either period: set aside, newcomer, returning, leaving. A reason's members keep their order among the exclusions.

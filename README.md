@@ -75,29 +75,76 @@ Records can come in any order.
 ## Calls
 | Call | What it gives |
 |-|-|
-| `Panel.new(records, wait)` | The panel that the other calls are made on |
+| `Panel.new(records, wait)` | The panel that the other calls are made on. It also takes the counts `returning` and `leaving` |
+| `set_aside(spans)` | Nothing. It has members sit out those spans of periods |
 | `compare(from, to)` | The comparison of any two periods, such as a month and the same month a year later |
 | `changes()` | The comparison of each of `periods()` with the one before |
 | `index()` | A point for each of `periods()` |
 | `periods()` | The periods from the earliest record to the latest. A run of periods with no records is listed once, as the first of them |
 | `total(period)`, `amount(member, period)` | What was recorded. A period with no records has no members, and a total of 0 |
 | `standing(member, from, to)` | Which part a member is in, or none if it's in neither period |
+| `reason(member, from, to)` | Why a member is an exclusion, or none if it isn't one |
+| `explain(from, to)` | The exclusions, split into a part for each reason |
 
 A comparison has the totals `before` and `after`, their `change()`, and four parts. Each part has its own `members`, `before`, `after` and `change()`.
 
 | Part | Its members are |
 |-|-|
-| `continuing` | in both periods, and had finished their wait by the earlier one. Only these are comparable |
+| `continuing` | in both periods, and sit out neither. Only these are comparable |
 | `arrivals` | only in `to` |
 | `departures` | only in `from` |
-| `exclusions` | in both periods, but still waiting |
+| `exclusions` | in both periods, but sit out one or both |
 
 A comparison's `growth_percent()` is the continuing members' growth, or none unless they start from a positive total.
 
 ## The wait
 A newcomer sits out `wait` periods, counting from its first record. A shop that opens in February is first comparable from February to March if the wait is 0, from March to April if it's 1, and from the next February to March if it's 12.
 
-The members of the earliest period don't wait, as the records can't say how old they are. If some may be new, begin your records `wait` periods before the first that you report on. A member that goes away and comes back is a departure and then an arrival, and doesn't wait again. To make it wait, give it a new name.
+The members of the earliest period don't wait, as the records can't say how old they are. If some may be new, begin your records `wait` periods before the first that you report on. **One stray early record, such as 1026 typed for 2026, makes newcomers of everyone else.**
+
+A member that goes away and comes back is a departure and then an arrival, and doesn't wait again. To have it sit out then, give a returning count.
+
+## Refits, closings and reopenings
+A shop that shuts or reopens in the middle of a month records a part-month, which would read as real change. Keep the record, so that the totals stay true, and have the shop sit that period out. Here Harbour is refitted in period 2:
+
+```stet
+import local/like_for_like { Panel, Record, Span }
+
+fn main() {
+  records: List<Record<Text, Int>> = [
+    Record { member: "High Street", period: 1, amount: 100 },
+    Record { member: "High Street", period: 2, amount: 110 },
+    Record { member: "Harbour", period: 1, amount: 200 },
+    Record { member: "Harbour", period: 2, amount: 80 },
+  ]
+
+  var panel = Panel.new(records, wait: 1, returning: 1, leaving: 1)
+  panel.set_aside([Span { member: "Harbour", first: 2, last: 2 }])
+
+  split = panel.compare(1, 2)
+  Console.print("total {split.change()}")  // -110
+  Console.print("continuing {split.continuing.change()}")  // 10
+  Console.print("set aside {panel.explain(1, 2).set_aside.change()}")  // -120
+  if panel.reason("Harbour", 1, 2) is some(reason) { Console.print("{reason}") }  // set aside
+}
+```
+
+An exclusion has one reason, which is the first of these that applies in either period:
+
+| Reason | A member sits out |
+|-|-|
+| `:set_aside` | each period of a span, from `first` to `last`, both included. With `last: none`, the span has no end |
+| `:newcomer` | its wait |
+| `:returning` | `returning` periods, counting from each return. It returns when it has a record, had none in the period before, and had one earlier |
+| `:leaving` | `leaving` periods, ending with each record that has none in the next period, whether or not it comes back. Nobody leaves in the latest period of all |
+
+Both counts are 0 unless you give them. Spans and counts apply to the members of the earliest period too, and a period with no records is an absence for everyone. The wait runs on while a member sits out. Sitting out never changes a total, an arrival or a departure, and doesn't matter in a period between the two that are compared.
+
+**With a leaving count, adding a later period can reveal a leaving, and so revise earlier figures.** A shop's last month counts until there's a next month that it's missing from.
+
+`explain` gives the parts `set_aside`, `newcomer`, `returning` and `leaving`, which `part(reason)` also finds. Each has `members`, `before`, `after` and `change()`, and its members keep their order among the exclusions.
+
+Spans can come in any order, and may overlap or reach beyond the records. A second call of `set_aside` adds to the first. It fails with the position of the first span that ends before it starts (`:ends_before_start`), or else whose member has no record at all (`:unknown_member`), and then sets none of that call's spans aside.
 
 ## The index
 The index starts at 100, and each link multiplies it by the continuing members' `after / before`. It's worked out exactly, and each level is then rounded once to an F64. If a level is too large for one, `index()` fails with `IndexOverflow`. One that's too small reads 0, but is kept exactly and can rise again.
@@ -111,7 +158,7 @@ Where there's no link, the point has a reason and no level. That period becomes 
 | `:growth_from_zero` | Their total starts from zero, as after a dry month |
 | `:index_at_zero` | The last link took the index to zero, from which no ratio could lift it |
 
-A million records take about a second. An index whose members change in every period takes time that grows with the square of its length, which comes to about 3 seconds for 50,000 periods, and 30 for 250,000.
+A million records take about a second, or two to three with ten thousand spans and both counts, however long those are. An index whose members change in every period takes time that grows with the square of its length, which comes to about 3 seconds for 50,000 periods, and 30 for 250,000. Each span changes the members twice, so ten thousand of them in an index of 500,000 periods take about 4 to 25 seconds, and longest with the largest amounts.
 
 ## What's proved, and what's tested
 These are proved, for any records and any type of member or period:
@@ -119,17 +166,20 @@ These are proved, for any records and any type of member or period:
 - Records are refused only for the three reasons above, and always for those. The failure names a record that has the fault, and for `:duplicate` and `:too_large` it's the first. Ints, dates and months are never `:misnumbered`.
 - The four parts of a change add up exactly to the difference between the two totals.
 - A member of either period is listed once, in exactly one part, and that part counts its amounts on both sides. So it's comparable on both sides or on neither.
-- A member is comparable just when it's in both periods, and either has a record at least `wait` periods before the earlier one, or was in the earliest period of all.
+- A member is comparable just when it's in both periods, and sits out neither. So what it records in a period that it sits out is no part of a growth figure or the index, and is still in that period's total.
+- A member's wait is over just when it has a record at least `wait` periods earlier, or was in the earliest period of all. It's set aside, returning or leaving just when the table of reasons says.
+- Spans are refused only for the two faults above, and always for those. The failure names the first faulty span and its fault, and leaves the panel as it was. Spans that are accepted change nothing but who is set aside.
+- A member has a reason just when it's an exclusion, and it's the first that applies in either period. `explain` lists it once, under that reason, and counts its amounts there on both sides. The four reasons add up exactly to the exclusions, on both sides.
 - `growth_percent()` is the continuing members' change over their starting total, times 100, and is none just when that total isn't positive. Rounding never changes its sign, or turns a change into 0.
 - `periods()` has each recorded period in order, the first period of each gap between them, and no other.
 - Only comparable members move the index. Each level that `index()` gives is 100 times their `after / before` in every link since the base, worked out exactly and then rounded. It fails only if such a level can't be rounded to an F64.
-- The index breaks just when the table above says, and gives the first reason that applies. Each break makes its period the new base, and no link jumps a period that has no records.
-- Nothing overflows or panics in `Panel.new`, `total`, `compare`, `changes` or `index`, or in the `change()` and `growth_percent()` of the comparisons that they give you.
+- The index breaks just when the table of breaks says, and gives the first reason that applies. Each break makes its period the new base, and no link jumps a period that has no records.
+- Nothing overflows or panics in `Panel.new`, `set_aside`, `total`, `compare`, `changes`, `reason`, `explain` or `index`, or in the `change()` and `growth_percent()` of the comparisons and parts that they give you.
 
 Where the proofs stop:
 - **Rounding a level** is left to `divide_to_float` in Stet's `big`. It's proved that this is given the exact level, and that you get its answer. That the answer is the nearest F64, or none just when the level is too large, is only tested.
-- **Your own type of period** is only checked at the periods that have records. A wait is counted by `number`, so if your numbers skip or repeat after a period that has no records, a wait that spans it can be miscounted. All of the above also rests on your `number` and `next` returning.
+- **Your own type of period** is only checked at the periods that have records. Waits, counts and spans go by `number`, so if your numbers skip or repeat after a period that has no records, a wait or a count that crosses it can be miscounted, and a span that starts or ends in such a period can be misplaced. All of the above also rests on your `number` and `next` returning.
 - **A `Comparison` or a `Part` that you build or edit yourself** has no limit on its totals. Its `change()` is checked at run time, and panics if it overflows.
 - Running out of memory isn't covered, and nor is running out of stack in `big`'s recursive arithmetic.
 
-These are only tested, by examples or against a slow model: the order of a part's members, how close `growth_percent()` comes to the exact figure, and the words of each message.
+These are only tested, by examples or against a slow model: the order of the members of a part or a reason, how close `growth_percent()` comes to the exact figure, and the words of each message.
