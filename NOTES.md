@@ -1,7 +1,7 @@
 # Notes
 
 ## Open questions about the spec
-1. **Do ten thousand spans have to take a few seconds even over half a million periods?** The index stays exact, as decided, so each change in its members makes every later level slower to work out. A span is two such changes. A million records with ten thousand spans take a few seconds at most up to about 100,000 periods, but two members over 500,000 periods can take 4 to 25 seconds, just as they do with that many absences. Rounding each level from close bounds would mend that with the same answers, but the proof that a level is rounded from the exact one would then say less.
+1. **What should a chosen base do to an index that has breaks?** The ticket measures every period against the chosen one, but rule 6 says that no level reaches across a break, and the rule is kept. So only the periods that are linked to the chosen one are measured against it, and those beyond a break of any kind keep their own base and levels. The break that begins the chosen period's run still shows, and has a level too, so a break can be chosen and reads 100. Would you rather have such an index refused, or the other periods left without levels?
 
 ## Rules that must always hold
 1. The four parts of a change add up exactly to the difference between the two totals.
@@ -9,13 +9,19 @@
 3. A member is comparable on both sides or on neither, and is in exactly one part.
 4. A newcomer never counts before its wait is over. A member that's on both sides always counts, unless in one of the two it's set aside, still waiting, returning or leaving.
 5. Only comparable members move the index or the growth figure. Opening or closing a shop doesn't.
-6. When no members are comparable, the index shows a break, and no level reaches across it. No link jumps a period that has no records, whatever the type of period.
+6. When no members are comparable, the index shows a break, and no level reaches across it, whichever period is chosen as the base. No link jumps a period that has no records, whatever the type of period.
 7. Once records are accepted, no sum or change overflows.
 8. What a member records in a period that it sits out never moves the index or a growth figure, and still counts in that period's total.
 9. Every exclusion has exactly one reason, and the reasons add up exactly to the exclusions, on both sides.
 10. A caller who uses no spans, counts or reasons has no code to change, and gets the same answers at the same speed as without them. So they add no case to `Problem` or `Standing`, and no field to `Comparison` or `Part`.
+11. The index stays exact, even where that makes a very long one slow. Each level is rounded once, whatever its base.
+12. A period that's chosen as the base reads exactly 100.
+13. Whichever period is chosen, the growth from one period to the next is the same, before rounding.
+14. A caller who chooses no period has no code to change, and gets the same answers at the same speed. So choosing adds no case to `Reading`, no field to `Point` and no failure to `index()`, and no answer affects another.
 
 ## Other rules
 - A part lists its members in the order of their records in `from`, and arrivals in the order of their records in `to`.
 - If several records are duplicates or too large, the failure names the first of them. A record that is both is a `:duplicate`.
 - `:misnumbered` is given only if there's neither of those faults. It names the first record of a period that is out of step with a later one, or with one that shares its number.
+- A chosen period is refused if it has no records, even if it's listed as a gap, or if its exact level is zero. A level that only rounds to 0 isn't zero, and nor is that of a break.
+- A chosen period's own fault is given before any overflow. A level beyond a break is judged too large against its own base.
