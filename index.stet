@@ -113,11 +113,15 @@ pub fn Chain.advance<P: Period, M: Owned>(edit self, split: Comparison<M, P>) ->
   }
 
   @link(split.continuing.before, split.continuing.after)
-  level = @numerator.mul_int(@total).divide_to_float(@denominator) else fail IndexOverflow {}
-  Point { period: split.to, base: @base, reading: :linked(level) }
+  Point { period: split.to, base: @base, reading: :linked(@rounded()) }
 }
 
-fn reason_to_break<M: Owned>(comparable: Part<M>, is_at_zero: Bool) -> Break? {
+// The nearest F64 to the level.
+internal fn Chain.rounded(self) -> F64 fails IndexOverflow {
+  @numerator.mul_int(@total).divide_to_float(@denominator) else fail IndexOverflow {}
+}
+
+internal fn reason_to_break<M: Owned>(comparable: Part<M>, is_at_zero: Bool) -> Break? {
   if comparable.members.is_empty() { return :no_comparable_members }
   if comparable.before < 0 or comparable.after < 0 { return :negative_total }
   if comparable.before == 0 { return :growth_from_zero }
@@ -125,7 +129,7 @@ fn reason_to_break<M: Owned>(comparable: Part<M>, is_at_zero: Bool) -> Break? {
 }
 
 // Multiplies the level by `after / before`.
-fn Chain.link(edit self, before: Int, after: Int) {
+internal fn Chain.link(edit self, before: Int, after: Int) {
   proved require before > 0 and after >= 0 and @total > 0
   claim @base == old @base and @is_scaled(old self, before, after)
   claim @level == (old @level).times(after, before)

@@ -8,6 +8,7 @@ import ./comparison { Entry }
 import ./index { Fraction }
 import ./intake { has_duplicate, is_misnumbered, names_first_fault, sum_in, volume, volume_of }
 import ./period { are_in_step, is_timeline, is_well_numbered }
+import ./rebase { Step }
 import ./schedule { Schedule }
 import ./span
 
@@ -25,6 +26,9 @@ pub type Point<P: Period> = index.Point<P>
 pub type Reading = index.Reading
 pub type Break = index.Break
 pub type IndexOverflow = index.IndexOverflow
+pub type RebasedPoint<P: Period> = rebase.RebasedPoint<P>
+pub type RebasedReading = rebase.RebasedReading
+pub type BaseProblem = rebase.BaseProblem
 
 // The most that one period's amounts may add up to, ignoring their signs.
 pub const max_volume = intake.max_volume
@@ -533,6 +537,38 @@ pub fn Panel.index(self) -> List<Point<P>> fails IndexOverflow {
   }
 
   points
+}
+
+// The index with `base` reading 100, with a point for each of `periods()`. No level reaches across
+// a break, so the periods beyond one keep the base and the level that `index()` gives them.
+pub fn Panel.rebased_index(self, base: P) -> List<RebasedPoint<P>>
+    fails BaseProblem | IndexOverflow {
+  if not @amounts.has(base) { fail BaseProblem.no_records }
+  periods = @periods()
+  chosen = periods.find(base) else panic("it's a recorded period")
+  steps = @steps(periods)
+  if steps[chosen].is_at_zero() { fail BaseProblem.index_at_zero }
+  rebase.points(steps, chosen)
+}
+
+// The index's links and breaks, without its levels, which may be too large against another base.
+fn Panel.steps(self, periods: [P]) -> List<Step<P>> {
+  first = periods.first() else return []
+  var steps: List<Step<P>> = [Step { period: first, start: 0, link: :start }]
+  for at in 1..periods.size {
+    (earlier, period) = (steps[at - 1], periods[at])
+    comparable = @compare(periods[at - 1], period).continuing
+    steps.push(match index.reason_to_break(comparable, earlier.is_at_zero()) {
+      some(reason) => Step { period, start: at, link: :broken(reason) }
+      none => Step {
+        period,
+        start: earlier.start,
+        link: :linked(comparable.before, comparable.after),
+      }
+    })
+  }
+
+  steps
 }
 
 // The periods that have at least one record.

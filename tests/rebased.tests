@@ -1,0 +1,165 @@
+// The index against a period that the caller chooses.
+
+import like_for_like { BaseProblem, IndexOverflow, Panel, RebasedReading, Record, Span }
+import time
+
+// Each row is a member, and has its amount for each period from 1 on.
+fn panel_of(rows: [List<Int?>]) -> Panel<Int, Int> {
+  var records = List<Record<Int, Int>>()
+  for member, row in rows {
+    for before, cell in row {
+      if cell is some(amount) { records.push(Record { member, period: before + 1, amount }) }
+    }
+  }
+
+  Panel.new(records, wait: 0)
+}
+
+// The levels of an index that has no break. Each has to give the chosen period as its base.
+fn levels(panel: Panel<Int, Int>, base: Int) -> List<F64> {
+  points = panel.rebased_index(base)
+  expect points.map(point => point.period) == panel.periods()
+  expect points.all(point => point.base == base)
+  points.map(point => if point.reading is :level(level) { level } else { panic("it has a break") })
+}
+
+// Each period's base and reading.
+fn readings(rows: [List<Int?>], base: Int) -> List<(Int, RebasedReading)> {
+  panel_of(rows).rebased_index(base).map(point => (point.base, point.reading))
+}
+
+// Each link is a member of its own, which goes from the first amount to the second.
+fn relay(links: [(Int, Int)]) -> List<List<Int?>> {
+  List.filled_by(
+    links.size,
+    at => List.filled<Int?>(at, none) + [some(links[at].0), some(links[at].1)],
+  )
+}
+
+const huge = 1_000_000_000_000_000_000
+
+test "earlier and later periods are measured against the chosen one" {
+  panel = panel_of([[200, 250, 300, 225]])
+  expect levels(panel, 2) == [80.0, 100.0, 120.0, 90.0]
+  expect levels(panel, 1) == [100.0, 125.0, 150.0, 112.5]
+}
+
+test "no answer affects another" {
+  panel = panel_of([[100, 125, 150, 150], [none, 75, 100, 50], [900]])
+  expect levels(panel, 3) == [64.0, 80.0, 100.0, 80.0]
+  expect levels(panel, 4) == [80.0, 100.0, 125.0, 100.0]
+  expect panel.index().map(point => (point.base, point.reading))
+    == [(1, :start), (1, :linked(125.0)), (1, :linked(156.25)), (1, :linked(125.0))]
+}
+
+test "a member can be set aside in the chosen period" {
+  var panel = panel_of([[100, 125, 200, 200], [200, 80, 200, 300]])
+  panel.set_aside([Span { member: 1, first: 2, last: 2 }])
+  expect levels(panel, 2) == [80.0, 100.0, 160.0, 200.0]
+}
+
+test "a level is rounded only once" {
+  expect levels(panel_of([[7, 3, 9]]), 2) == [700.0 / 3.0, 100.0, 300.0]
+}
+
+test "a period that has no records is refused, even if it's listed as a gap" {
+  expect panel_of([[100, 110]]).rebased_index(each(0, 3)) fails :no_records
+  expect panel_of([]).rebased_index(1) fails :no_records
+  expect panel_of([[100, none, none, 110]]).rebased_index(each(2, 3)) fails :no_records
+  expect levels(panel_of([[7]]), 1) == [100.0]
+}
+
+test "a period in which the index stands at zero is refused" {
+  panel = panel_of([[100, 50, 0]])
+  expect levels(panel, 2) == [200.0, 100.0, 0.0]
+  expect panel.rebased_index(3) fails :index_at_zero
+}
+
+expect BaseProblem.all.map(problem => "{problem}")
+  == ["the chosen period has no records", "the index stands at zero in the chosen period"]
+
+test "a level is too large or not by what it reads against the chosen period" {
+  panel = panel_of(relay(List.filled(18, (1, huge))))
+  found = levels(panel, 10)
+  expect found[0] == 1e-160 and found[9] == 100.0 and found[18] == 1e164
+  expect panel.rebased_index(1) fails IndexOverflow {}
+  expect panel.index() fails IndexOverflow {}
+}
+
+test "an earlier level can be too large, or so small that it reads 0" {
+  expect panel_of(relay(List.filled(18, (huge, 1)))).rebased_index(19) fails IndexOverflow {}
+  expect levels(panel_of(relay(List.filled(19, (1, huge)))), 20)[0] == 0.0
+}
+
+test "a period whose level only rounds to 0 isn't at zero" {
+  panel = panel_of(relay(List.filled(19, (huge, 1))))
+  expect panel.index()[19].reading == :linked(0.0)
+
+  // Against so small a level, the first period is too large.
+  expect panel.rebased_index(20) fails IndexOverflow {}
+}
+
+test "a fault of the chosen period comes before an overflow" {
+  panel = panel_of(relay(List.filled(18, (1, huge)) + [(1, 0)]))
+  expect panel.rebased_index(20) fails :index_at_zero
+  expect panel.rebased_index(21) fails :no_records
+}
+
+test "no level reaches across a break, on either side of the chosen period" {
+  rows: List<List<Int?>> = [
+    [10, 20],
+    [none, none, 40, 50, 75],
+    [none, none, none, none, none, 8, 6],
+  ]
+  expect readings(rows, 4) == [
+    (1, :level(100.0)),
+    (1, :level(200.0)),
+    (4, :broken(:no_comparable_members, 80.0)),
+    (4, :level(100.0)),
+    (4, :level(150.0)),
+    (6, :broken(:no_comparable_members, none)),
+    (6, :level(75.0)),
+  ]
+}
+
+test "a break that's chosen reads 100, and is still a break" {
+  expect readings([[10, none, 20, 30]], 3) == [
+    (1, :level(100.0)),
+    (2, :broken(:no_comparable_members, none)),
+    (3, :broken(:no_comparable_members, 100.0)),
+    (3, :level(150.0)),
+  ]
+}
+
+test "the other kinds of break stop a level too" {
+  expect readings([[4, 5, -5]], 2)
+    == [(2, :level(80.0)), (2, :level(100.0)), (3, :broken(:negative_total, none))]
+  expect readings([[8, 0, 4, 5]], 4) == [
+    (1, :level(100.0)),
+    (1, :level(0.0)),
+    (4, :broken(:growth_from_zero, 80.0)),
+    (4, :level(100.0)),
+  ]
+}
+
+test "a fall to zero that's a break doesn't leave the index at zero" {
+  rows = relay([(8, 0), (5, 0), (4, 5)])
+  expect readings(rows, 2) fails :index_at_zero
+  expect readings(rows, 3)[2..] == [(3, :broken(:index_at_zero, 100.0)), (3, :level(125.0))]
+  expect readings(rows, 4)[2..] == [(4, :broken(:index_at_zero, 80.0)), (4, :level(100.0))]
+}
+
+test "a level beyond a break is too large or not against its own base" {
+  rows = relay(List.filled(18, (1, huge)) + [(-1, 1)])
+  expect readings(rows, 20) fails IndexOverflow {}
+  expect readings(rows, 10)[19] == (20, :broken(:negative_total, none))
+}
+
+test "a month can be chosen" {
+  months = [(2023, 12), (2024, 1)].map(((year, month)) => time.YearMonth { year, month })
+  records = months.map(period => Record { member: 1, period, amount: Int(period.month) })
+  points = Panel.new(records, wait: 0).rebased_index(months[1])
+  expect points.map(point => "{point.period} {point.base}")
+    == ["2023-12 2024-01", "2024-01 2024-01"]
+  expect points.map(point => point.reading) == [:level(1200.0), :level(100.0)]
+}
