@@ -1,7 +1,9 @@
 // Compares the package with a slow model that works straight from the list of records.
 
 import big
-import like_for_like { Panel, Point, Reading, Reason, Record, Span, Standing }
+import like_for_like {
+  Panel, Point, Reading, Reason, RebasedPoint, RebasedReading, Record, Span, Standing,
+}
 
 type Row = Record<Int, Int>
 
@@ -104,8 +106,11 @@ fn model_periods(rows: [Row]) -> List<Int> {
   periods
 }
 
-fn model_index(rows: [Row], rules: Rules) -> List<Point<Int>> {
-  var points = List<Point<Int>>(), base = 0
+// A point, and its level before it's rounded.
+data ExactPoint { point: Point<Int>, top: big.Integer, bottom: big.Integer }
+
+fn model_exact_index(rows: [Row], rules: Rules) -> List<ExactPoint> {
+  var points = List<ExactPoint>(), base = 0
   var top = big.Integer.from_int(100), bottom = big.Integer.from_int(1)
   for period in model_periods(rows) {
     pair = (period - 1, period)
@@ -131,10 +136,50 @@ fn model_index(rows: [Row], rules: Rules) -> List<Point<Int>> {
       (base, top, bottom) = (period, big.Integer.from_int(100), big.Integer.from_int(1))
     }
 
-    points.push(Point { period, base, reading })
+    points.push(ExactPoint { point: Point { period, base, reading }, top, bottom })
   }
 
   points
+}
+
+fn model_index(rows: [Row], rules: Rules) -> List<Point<Int>> {
+  model_exact_index(rows, rules).map(exact => exact.point)
+}
+
+// Divides an exact level by the chosen one, if the two have the same base.
+fn model_rebased(exact: ExactPoint, chosen: ExactPoint) -> RebasedPoint<Int> {
+  is_linked = exact.point.base == chosen.point.base
+  rounded = if is_linked {
+    exact.top.mul(chosen.bottom).mul_int(100).divide_to_float(exact.bottom.mul(chosen.top))
+  } else {
+    exact.top.divide_to_float(exact.bottom)
+  }
+
+  level = rounded else panic("six links fit in a float")
+  reading: RebasedReading = match exact.point.reading {
+    :broken(reason) => :broken(reason, if is_linked { level } else { none })
+    :start | :linked(_) => :level(level)
+  }
+
+  base = if is_linked { chosen.point.period } else { exact.point.base }
+  RebasedPoint { period: exact.point.period, base, reading }
+}
+
+fn expect_same_for_every_base(rows: [Row], rules: Rules, panel: Panel<Int, Int>) {
+  points = model_exact_index(rows, rules)
+  for base in -1..=7 {
+    if rows.all(row => row.period != base) {
+      expect panel.rebased_index(base) fails :no_records
+      continue
+    }
+
+    chosen = points.first_where(exact => exact.point.period == base) else panic("it has a record")
+    if chosen.top.is_zero() {
+      expect panel.rebased_index(base) fails :index_at_zero
+    } else {
+      expect panel.rebased_index(base) == points.map(exact => model_rebased(exact, chosen))
+    }
+  }
 }
 
 fn expect_same_reasons(rows: [Row], rules: Rules, panel: Panel<Int, Int>, from: Int, to: Int) {
@@ -178,6 +223,7 @@ fn expect_same_as_model(rows: [Row], rules: Rules) {
   expect panel.periods() == periods
   expect panel.changes()
     == List.filled_by(max(periods.size - 1, 0), at => panel.compare(periods[at], periods[at + 1]))
+  expect_same_for_every_base(rows, rules, panel)
   expect panel.index() == model_index(rows, rules)
 }
 
@@ -258,6 +304,21 @@ test "every small history agrees with the model" {
     for wait in 0..=2 {
       expect Panel.new(rows, wait).index() == model_index(rows, Rules { wait })
     }
+  }
+}
+
+test "every short chain of links agrees with the model, whichever period is chosen" {
+  // Each link is a member of its own. It rises, falls, has a zero or a refund, or is missing.
+  kinds: List<List<Int>> = [[3, 7], [11, 5], [13, 0], [0, 2], [-1, 4], []]
+  for chain in 0..kinds.size.pow(4) {
+    var rows = List<Row>()
+    for member in 0..4 {
+      for side, amount in kinds[chain / kinds.size.pow(member) % kinds.size] {
+        rows.push(Row { member, period: member + side, amount })
+      }
+    }
+
+    expect_same_for_every_base(rows, Rules { wait: 0 }, Panel.new(rows, wait: 0))
   }
 }
 
