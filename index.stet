@@ -118,6 +118,8 @@ pub fn Chain.advance<P: Period, M: Owned>(edit self, split: Comparison<M, P>) ->
 
 // The nearest F64 to the level.
 internal fn Chain.rounded(self) -> F64 fails IndexOverflow {
+  claim if succeeds { @level.rounds_to(result) } else { @level.rounds_to(none) }
+
   @numerator.mul_int(@total).divide_to_float(@denominator) else fail IndexOverflow {}
 }
 
@@ -158,8 +160,17 @@ pub spec data Fraction { top: Int, bottom: Int }
 
 pub spec fn Fraction.equals(self, top: Int, bottom: Int) -> Bool { @top * bottom == top * @bottom }
 
+pub spec fn Fraction.is_same_as(self, other: Fraction) -> Bool {
+  @bottom > 0 and other.bottom > 0 and @equals(other.top, other.bottom)
+}
+
 pub spec fn Fraction.times(self, top: Int, bottom: Int) -> Fraction {
   Fraction { top: @top * top, bottom: @bottom * bottom }
+}
+
+// What this level reads if the level `base` is taken as 100.
+pub spec fn Fraction.against(self, base: Fraction) -> Fraction {
+  Fraction { top: 100 * @top * base.bottom, bottom: @bottom * base.top }
 }
 
 // Why an index at this level can't be linked by comparable members that have these totals.

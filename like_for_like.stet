@@ -543,28 +543,109 @@ pub fn Panel.index(self) -> List<Point<P>> fails IndexOverflow {
 // a break, so the periods beyond one keep the base and the level that `index()` gives them.
 pub fn Panel.rebased_index(self, base: P) -> List<RebasedPoint<P>>
     fails BaseProblem | IndexOverflow {
+  spec listed = @periods()
+
+  claim never panics except ["deep recursion"]
+  claim (fails BaseProblem.no_records) == not @recorded_periods().has(base)
+  claim every chosen in 0..listed.size {
+    if listed[chosen] == base and @recorded_periods().has(base) {
+      (fails BaseProblem.index_at_zero) == (@exact_level(listed, chosen).top == 0)
+    }
+  }
+
+  claim every chosen in 0..listed.size {
+    if listed[chosen] == base and fails IndexOverflow(_) {
+      any at in 0..listed.size { @rebased_level(listed, chosen, at).rounds_to(none) }
+    }
+  }
+
+  claim if succeeds {
+    result.size == listed.size and every at, point in result { point.period == listed[at] }
+  }
+
+  // Every base and reading follows from the exact levels of `index()`, and from nothing else.
+  claim if succeeds {
+    every chosen in 0..listed.size {
+      if listed[chosen] == base {
+        every at, point in result { @is_rebased_rightly(listed, chosen, at, point) }
+      }
+    }
+  }
+
+  // The chosen period is there, and reads exactly 100.
+  claim if succeeds {
+    any point in result {
+      point.period == base and point.base == base and match point.reading {
+        :level(level) => level == 100.0
+        :broken(_, level) => level == 100.0
+      }
+    }
+  }
+
+  // Where nobody is comparable a break shows, and no base is shared across any break.
+  claim if succeeds {
+    every at in 1..result.size {
+      (result[at].reading is :broken(:no_comparable_members, _))
+        == every member: M { @standing(member, listed[at - 1], listed[at]) != :continuing }
+    }
+  }
+
+  claim if succeeds {
+    every at in 1..result.size {
+      if result[at].reading is :broken(_, _) {
+        every earlier in 0..at {
+          every later in at..result.size { result[earlier].base != result[later].base }
+        }
+      }
+    }
+  }
+
   if not @amounts.has(base) { fail BaseProblem.no_records }
   periods = @periods()
   chosen = periods.find(base) else panic("it's a recorded period")
+  proof period.rising_periods_are_distinct(periods)
+  prove every at in 0..periods.size { (periods[at] == base) == (at == chosen) }
+
   steps = @steps(periods)
   if steps[chosen].is_at_zero() { fail BaseProblem.index_at_zero }
-  rebase.points(steps, chosen)
+  prove every at in 0..steps.size {
+    rebase.base_for(steps, chosen, at) == @base_for(periods, chosen, at)
+      and rebase.rebased(steps, chosen, at) == @rebased_level(periods, chosen, at)
+  }
+
+  points = rebase.points(steps, chosen)
+  prove every at, point in points { @is_rebased_rightly(periods, chosen, at, point) }
+  prove every at in 1..points.size {
+    (points[at].reading is :broken(:no_comparable_members, _))
+      == (@break_at(periods, at) == :no_comparable_members)
+  }
+
+  points
 }
 
 // The index's links and breaks, without its levels, which may be too large against another base.
 fn Panel.steps(self, periods: [P]) -> List<Step<P>> {
+  claim never panics
+  claim result.size == periods.size and rebase.are_chained(result)
+  claim every at, step in result { @is_step(periods, at, step) }
+
   first = periods.first() else return []
-  var steps: List<Step<P>> = [Step { period: first, start: 0, link: :start }]
+  var steps: List<Step<P>> = [Step.begin_run(first, 0, :start)]
   for at in 1..periods.size {
+    invariant steps.size == at and rebase.are_chained(steps)
+    invariant every done, step in steps { @is_step(periods, done, step) }
+
     (earlier, period) = (steps[at - 1], periods[at])
     comparable = @compare(periods[at - 1], period).continuing
+    prove if not comparable.members.is_empty() {
+      @standing(comparable.members[0], periods[at - 1], period) == :continuing
+    }
+
+    prove @break_between(periods[at - 1], period, earlier.level)
+      == earlier.level.break_for(comparable.members.is_empty(), comparable.before, comparable.after)
     steps.push(match index.reason_to_break(comparable, earlier.is_at_zero()) {
-      some(reason) => Step { period, start: at, link: :broken(reason) }
-      none => Step {
-        period,
-        start: earlier.start,
-        link: :linked(comparable.before, comparable.after),
-      }
+      some(reason) => Step.begin_run(period, at, :broken(reason))
+      none => earlier.link_to(period, comparable.before, comparable.after)
     })
   }
 
@@ -659,4 +740,82 @@ spec fn Panel.reads_rightly(self, periods: [P], at: Int, reading: Reading) -> Bo
     some(reason) => reading is :broken(given) and given == reason
     none => reading is :linked(level) and @exact_level(periods, at).rounds_to(level)
   }
+}
+
+// Why `index()` breaks at `periods[at]`, if it does.
+spec fn Panel.break_at(self, periods: [P], at: Int) -> Break? {
+  if not (1 <= at < periods.size) { return none }
+  @break_between(periods[at - 1], periods[at], @exact_level(periods, at - 1))
+}
+
+// The position of the base that `index()` gives `periods[at]`, which is the latest break, or
+// else 0.
+spec fn Panel.run_start(self, periods: [P], at: Int) -> Int {
+  claim 0 <= result <= max(at, 0)
+
+  if at <= 0 { return 0 }
+  if @break_at(periods, at) is none { @run_start(periods, at - 1) } else { at }
+}
+
+spec fn Panel.is_step(self, periods: [P], at: Int, step: Step<P>) -> Bool {
+  0 <= at < periods.size
+    and step.period == periods[at]
+    and step.start == @run_start(periods, at)
+    and step.level == @exact_level(periods, at)
+    and @break_at(periods, at) == if step.link is :broken(reason) { some(reason) } else { none }
+}
+
+// The position that `periods[at]` is measured against. It's `chosen` unless a break is in between.
+spec fn Panel.base_for(self, periods: [P], chosen: Int, at: Int) -> Int {
+  if @run_start(periods, at) == @run_start(periods, chosen) {
+    chosen
+  } else {
+    @run_start(periods, at)
+  }
+}
+
+// The level at `periods[at]` when `periods[chosen]` is chosen, before it's rounded.
+spec fn Panel.rebased_level(self, periods: [P], chosen: Int, at: Int) -> Fraction {
+  @exact_level(periods, at).against(@exact_level(periods, @base_for(periods, chosen, at)))
+}
+
+// The point breaks just as that of `index()` does, and has a level unless it's a break outside the
+// chosen period's run. That's 100 in a base period, and otherwise the rebased level, rounded.
+spec fn Panel.is_rebased_rightly(
+  self,
+  periods: [P],
+  chosen: Int,
+  at: Int,
+  point: RebasedPoint<P>,
+) -> Bool {
+  base = @base_for(periods, chosen, at)
+  (reason, given): (Break?, F64?) = match point.reading {
+    :level(level) => (none, some(level))
+    :broken(why, level) => (some(why), level)
+  }
+
+  0 <= base < periods.size
+    and point.base == periods[base]
+    and reason == @break_at(periods, at)
+    and match given {
+      none => base != chosen
+      some(level) => (reason is none or base == chosen)
+        and if at == base {
+          level == 100.0
+        } else {
+          @rebased_level(periods, chosen, at).rounds_to(level)
+        }
+    }
+}
+
+// Whichever period is chosen, a link multiplies the exact level by the comparable members' ratio.
+pub proof fn Panel.growth_ignores_the_base(self, periods: [P], chosen: Int, at: Int) {
+  require 1 <= at < periods.size and @break_at(periods, at) is none
+
+  spec before = @subtotal(periods[at - 1], periods[at - 1], periods[at], :continuing)
+  spec after = @subtotal(periods[at], periods[at - 1], periods[at], :continuing)
+
+  claim @base_for(periods, chosen, at) == @base_for(periods, chosen, at - 1)
+  claim @rebased_level(periods, chosen, at)
+    == @rebased_level(periods, chosen, at - 1).times(after, before)
 }

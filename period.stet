@@ -103,6 +103,15 @@ pub spec fn is_timeline<P: Period>(periods: [P], recorded: [P]) -> Bool {
     }
 }
 
+pub proof fn rising_periods_are_distinct<P: Period>(periods: [P]) {
+  require every at in 1..periods.size { periods[at - 1].number() < periods[at].number() }
+  claim every i in 0..periods.size {
+    every j in 0..i { periods[j].number() < periods[i].number() }
+  }
+
+  if periods.size > 1 { rising_periods_are_distinct(periods[..periods.size - 1]) }
+}
+
 pub spec fn are_distinct<P: Period>(periods: [P]) -> Bool {
   every i in 0..periods.size {
     every j in 0..i { periods[i] != periods[j] }

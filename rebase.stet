@@ -1,7 +1,7 @@
 // Measures an index against a period that the caller chooses. A run is the periods from the first,
 // or from a break, up to the next break. Only the chosen period's run can be measured against it.
 
-import ./index { Break, Chain, IndexOverflow, base_level }
+import ./index { Break, Chain, Fraction, IndexOverflow, base_level }
 import ./period { Period }
 
 // Why a period can't be the base.
@@ -26,7 +26,28 @@ pub data RebasedPoint<P: Period> { period: P, base: P, reading: RebasedReading }
 internal type Link = start | linked(Int, Int) | broken(Break)
 
 // One period of an index that has no base yet. `start` is the position where its run begins.
-internal data Step<P: Period> { period: P, start: Int, link: Link }
+internal data Step<P: Period> {
+  period: P,
+  start: Int,
+  link: Link,
+
+  // The exact level against the start of the run, which only proofs see.
+  level: ProofOnly<Fraction>,
+}
+
+internal fn Step.begin_run(period: P, at: Int, link: Link) -> Step<P> {
+  Step { period, start: at, link, level: proof_only(Fraction { top: 100, bottom: 1 }) }
+}
+
+// The step after this one, in the same run.
+internal fn Step.link_to(self, period: P, before: Int, after: Int) -> Step<P> {
+  Step {
+    period,
+    start: @start,
+    link: :linked(before, after),
+    level: proof_only(@level.times(after, before)),
+  }
+}
 
 internal fn Step.is_at_zero(self) -> Bool { @link is :linked(_, 0) }
 
@@ -34,6 +55,16 @@ internal fn Step.is_at_zero(self) -> Bool { @link is :linked(_, 0) }
 // the same answers, but multiplies two long numbers for every period, which is far slower.
 internal fn points<P: Period>(steps: [Step<P>], chosen: Int) -> List<RebasedPoint<P>>
     fails IndexOverflow {
+  proved require are_chained(steps) and 0 <= chosen < steps.size and steps[chosen].level.top > 0
+  claim never panics except ["deep recursion"]
+  claim if succeeds {
+    result.size == steps.size and every at, point in result { is_right(steps, chosen, at, point) }
+  }
+
+  claim if fails {
+    any at in 0..steps.size { rebased(steps, chosen, at).rounds_to(none) }
+  }
+
   first = steps[chosen].start
   levels = levels_onward(steps, 0, first)
     + levels_before(steps, chosen)
@@ -55,10 +86,37 @@ internal fn points<P: Period>(steps: [Step<P>], chosen: Int) -> List<RebasedPoin
 
 // The levels at `from..to`. They start from the base level, and do so again at each break.
 fn levels_onward<P: Period>(steps: [Step<P>], from: Int, to: Int) -> List<F64> fails IndexOverflow {
+  proved require are_chained(steps) and 0 <= from < steps.size and from <= to <= steps.size
+  proved require steps[from].level.top > 0
+  claim never panics except ["deep recursion"]
+  claim if succeeds {
+    result.size == to - from and every at in from..to {
+      reads_against(steps, max(from, steps[at].start), at, result[at - from])
+    }
+  }
+
+  claim if fails {
+    any at in from..to {
+      exact_against(steps, max(from, steps[at].start), at).rounds_to(none)
+    }
+  }
+
   var levels = List<F64>(), chain = Chain.new(steps[from].period)
   for at in from..to {
+    invariant levels.size == at - from
+    invariant every done in from..at {
+      reads_against(steps, max(from, steps[done].start), done, levels[done - from])
+    }
+
+    invariant if at > from {
+      chain.level.is_same_as(exact_against(steps, max(from, steps[at - 1].start), at - 1))
+    }
+
     if at > from and steps[at].link is :linked(before, after) {
+      spec base = max(from, steps[at].start)
+      proof link_forward(chain.level, steps[at - 1].level, steps[base].level, before, after)
       chain.link(before, after)
+      proof rounds_alike(chain.level, exact_against(steps, base, at))
       levels.push(chain.rounded())
     } else {
       chain = Chain.new(steps[at].period)
@@ -71,12 +129,137 @@ fn levels_onward<P: Period>(steps: [Step<P>], from: Int, to: Int) -> List<F64> f
 
 // The levels of the periods that come before the chosen one in its run, found by undoing each link.
 fn levels_before<P: Period>(steps: [Step<P>], chosen: Int) -> List<F64> fails IndexOverflow {
+  spec first = steps[chosen].start
+
+  proved require are_chained(steps) and 0 <= chosen < steps.size and steps[chosen].level.top > 0
+  claim never panics except ["deep recursion"]
+  claim if succeeds {
+    result.size == chosen - first
+      and every at in first..chosen { reads_against(steps, chosen, at, result[at - first]) }
+  }
+
+  claim if fails {
+    any at in first..chosen { exact_against(steps, chosen, at).rounds_to(none) }
+  }
+
   var levels = List<F64>(), chain = Chain.new(steps[chosen].period)
   for at in reverse steps[chosen].start..chosen {
+    invariant levels.size == chosen - at
+    invariant every done in at..chosen {
+      reads_against(steps, chosen, done, levels[chosen - 1 - done])
+    }
+
+    invariant steps[at].start == first and steps[at].level.top > 0
+    invariant chain.level.is_same_as(exact_against(steps, chosen, at))
+
     :linked(before, after) = steps[at + 1].link else panic("a run has no break inside it")
+    proof link_backward(chain.level, steps[at].level, steps[chosen].level, before, after)
     chain.link(before: after, after: before)
+    proof rounds_alike(chain.level, exact_against(steps, chosen, at))
     levels.push(chain.rounded())
   }
 
   levels.reversed()
+}
+
+// Each step follows from the one before, and the runs are in order.
+internal spec fn are_chained<P: Period>(steps: [Step<P>]) -> Bool {
+  (every at in 0..steps.size { follows(steps, at) }) and every at in 0..steps.size {
+    every other in 0..at {
+      if other < steps[at].start {
+        steps[other].start < steps[at].start
+      } else {
+        steps[other].start == steps[at].start
+      }
+    }
+  }
+}
+
+internal spec fn follows<P: Period>(steps: [Step<P>], at: Int) -> Bool {
+  if not (0 <= at < steps.size) { return false }
+  step = steps[at]
+  0 <= step.start <= at
+    and step.level.top >= 0
+    and step.level.bottom > 0
+    and if step.link is :linked(before, after) {
+      step.start < at
+        and step.start == steps[at - 1].start
+        and before > 0
+        and after >= 0
+        and steps[at - 1].level.top > 0
+        and step.level == steps[at - 1].level.times(after, before)
+    } else {
+      step.start == at and step.level == Fraction { top: 100, bottom: 1 }
+    }
+}
+
+// The exact level at `at`, if that at `base` is taken as 100.
+internal spec fn exact_against<P: Period>(steps: [Step<P>], base: Int, at: Int) -> Fraction {
+  if not (0 <= base < steps.size and 0 <= at < steps.size) {
+    return Fraction { top: 100, bottom: 1 }
+  }
+
+  steps[at].level.against(steps[base].level)
+}
+
+internal spec fn reads_against<P: Period>(
+  steps: [Step<P>],
+  base: Int,
+  at: Int,
+  level: F64,
+) -> Bool {
+  if at == base { level == 100.0 } else { exact_against(steps, base, at).rounds_to(level) }
+}
+
+// The position that the one at `at` is measured against.
+internal spec fn base_for<P: Period>(steps: [Step<P>], chosen: Int, at: Int) -> Int {
+  if not (0 <= chosen < steps.size and 0 <= at < steps.size) { return at }
+  if steps[at].start == steps[chosen].start { chosen } else { steps[at].start }
+}
+
+internal spec fn rebased<P: Period>(steps: [Step<P>], chosen: Int, at: Int) -> Fraction {
+  exact_against(steps, base_for(steps, chosen, at), at)
+}
+
+internal spec fn is_right<P: Period>(
+  steps: [Step<P>],
+  chosen: Int,
+  at: Int,
+  point: RebasedPoint<P>,
+) -> Bool {
+  base = base_for(steps, chosen, at)
+  0 <= at < steps.size
+    and 0 <= base < steps.size
+    and point.period == steps[at].period
+    and point.base == steps[base].period
+    and match point.reading {
+      :level(level) => steps[at].link is not :broken(_) and reads_against(steps, base, at, level)
+      :broken(reason, given) => steps[at].link == :broken(reason) and match given {
+        some(level) => base == chosen and reads_against(steps, base, at, level)
+        none => base != chosen
+      }
+    }
+}
+
+proof fn link_forward(chained: Fraction, level: Fraction, base: Fraction, before: Int, after: Int) {
+  require chained.is_same_as(level.against(base)) and before > 0
+  claim chained.times(after, before).is_same_as(level.times(after, before).against(base))
+}
+
+proof fn link_backward(
+  chained: Fraction,
+  level: Fraction,
+  base: Fraction,
+  before: Int,
+  after: Int,
+) {
+  require chained.is_same_as(level.times(after, before).against(base)) and before > 0 and after > 0
+  claim chained.times(before, after).is_same_as(level.against(base))
+}
+
+proof fn rounds_alike(one: Fraction, other: Fraction) {
+  require one.is_same_as(other)
+  claim every rounded: F64? {
+    if one.rounds_to(rounded) { other.rounds_to(rounded) }
+  }
 }
