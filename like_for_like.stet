@@ -523,6 +523,8 @@ pub fn Panel.index(self) -> List<Point<P>> fails IndexOverflow {
     // The part is empty just when nobody is comparable, which is how the claims word a break.
     prove comparable.members.is_empty()
       == every member: M { @standing(member, from, to) != :continuing }
+
+    // So the claims and the chain agree on where it breaks.
     prove @break_between(from, to, chain.level)
       == chain.level.break_for(comparable.members.is_empty(), comparable.before, comparable.after)
     prove if @break_between(from, to, chain.level) is none {
@@ -603,11 +605,15 @@ pub fn Panel.rebased_index(self, base: P) -> List<RebasedPoint<P>>
   if not @amounts.has(base) { fail BaseProblem.no_records }
   periods = @periods()
   chosen = periods.find(base) else panic("it's a recorded period")
+
+  // The period is listed only once, so `chosen` is the position that the claims speak of.
   proof period.rising_periods_are_distinct(periods)
   prove every at in 0..periods.size { (periods[at] == base) == (at == chosen) }
 
   steps = @steps(periods)
   if steps[chosen].is_at_zero() { fail BaseProblem.index_at_zero }
+
+  // What `rebase` claims of the steps is what's claimed here of the records.
   prove every at in 0..steps.size {
     rebase.base_for(steps, chosen, at) == @base_for(periods, chosen, at)
       and rebase.rebased(steps, chosen, at) == @rebased_level(periods, chosen, at)

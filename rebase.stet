@@ -202,6 +202,7 @@ internal spec fn exact_against<P: Period>(steps: [Step<P>], base: Int, at: Int) 
   steps[at].level.against(steps[base].level)
 }
 
+// The base reads exactly 100, and any other level is rounded once from the exact one.
 internal spec fn reads_against<P: Period>(
   steps: [Step<P>],
   base: Int,
@@ -241,6 +242,7 @@ internal spec fn is_right<P: Period>(
     }
 }
 
+// A chain that starts at the base stays equal to the divided level, in either direction.
 proof fn link_forward(chained: Fraction, level: Fraction, base: Fraction, before: Int, after: Int) {
   require chained.is_same_as(level.against(base)) and before > 0
   claim chained.times(after, before).is_same_as(level.times(after, before).against(base))
