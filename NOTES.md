@@ -2,6 +2,7 @@
 
 ## Open questions about the spec
 1. **What should a chosen base do to an index that has breaks?** The ticket measures every period against the chosen one, but rule 6 says that no level reaches across a break, and the rule is kept. So only the periods that are linked to the chosen one are measured against it, and those beyond a break of any kind keep their own base and levels. The break that begins the chosen period's run still shows, and has a level too, so a break can be chosen and reads 100. Would you rather have such an index refused, or the other periods left without levels?
+2. **May a chosen base be slower than `index()` on a very long, lopsided index?** An exact level carries every change of members between it and the base. So with 20,000 changes at the very end of 500,000 periods, choosing the last takes about 12 seconds, where `index()` takes under one. That's within the times that were accepted for an exact index, so it's left exact.
 
 ## Rules that must always hold
 1. The four parts of a change add up exactly to the difference between the two totals.
@@ -23,5 +24,3 @@
 - A part lists its members in the order of their records in `from`, and arrivals in the order of their records in `to`.
 - If several records are duplicates or too large, the failure names the first of them. A record that is both is a `:duplicate`.
 - `:misnumbered` is given only if there's neither of those faults. It names the first record of a period that is out of step with a later one, or with one that shares its number.
-- A chosen period is refused if it has no records, even if it's listed as a gap, or if its exact level is zero. A level that only rounds to 0 isn't zero, and nor is that of a break.
-- A chosen period's own fault is given before any overflow. A level beyond a break is judged too large against its own base.

@@ -80,6 +80,7 @@ Records can come in any order.
 | `compare(from, to)` | The comparison of any two periods, such as a month and the same month a year later |
 | `changes()` | The comparison of each of `periods()` with the one before |
 | `index()` | A point for each of `periods()` |
+| `rebased_index(base)` | The same, with a period of your choice reading 100 |
 | `periods()` | The periods from the earliest record to the latest. A run of periods with no records is listed once, as the first of them |
 | `total(period)`, `amount(member, period)` | What was recorded. A period with no records has no members, and a total of 0 |
 | `standing(member, from, to)` | Which part a member is in, or none if it's in neither period |
@@ -160,6 +161,44 @@ Where there's no link, the point has a reason and no level. That period becomes 
 
 A million records take about a second, or two to three with ten thousand spans and both counts, however long those are. An index whose members change in every period takes time that grows with the square of its length, which comes to about 3 seconds for 50,000 periods, and 30 for 250,000. Each span changes the members twice, so ten thousand of them in an index of 500,000 periods take about 4 to 25 seconds, and longest with the largest amounts.
 
+## Choosing the period that reads 100
+To quote the index against an agreed period, such as "January 2024 = 100", pass that period to `rebased_index`:
+
+```stet
+import local/like_for_like { Panel, Record }
+
+fn main() {
+  records: List<Record<Text, Int>> = [
+    Record { member: "High Street", period: 2023, amount: 200 },
+    Record { member: "High Street", period: 2024, amount: 250 },
+    Record { member: "High Street", period: 2025, amount: 300 },
+  ]
+
+  // This prints 80.0 for 2023, 100.0 for 2024 and 120.0 for 2025, each with "(2024 = 100)".
+  for point in Panel.new(records, wait: 0).rebased_index(2024) {
+    match point.reading {
+      :level(level) => Console.print("{point.period}: {level.to_fixed(1)} ({point.base} = 100)")
+      :broken(reason, _) => Console.print("{point.period}: break, as {reason}")
+    }
+  }
+}
+```
+
+It gives a `RebasedPoint` for each of `periods()`, and the first has a level like any other. The chosen period reads exactly 100. The others read 100 times their exact level in `index()`, over that of the chosen period, rounded once. The panel doesn't change, so you can ask about one period after another.
+
+**No level reaches across a break.** The index breaks just where `index()` does, and only the chosen period's run, from one break up to the next, takes it as its `base`. The other periods keep the base and the level that `index()` gives them, so compare two levels only if they have the same `base`. If that run begins with a break, that break also has a level, which goes with the levels after it. Other breaks have none. Here one shop gives way to another in period 3, and period 4 is chosen:
+
+| Period | Amounts | `base` | `reading` |
+|-|-|-|-|
+| 1 | Harbour 10 | 1 | `:level(100)` |
+| 2 | Harbour 20 | 1 | `:level(200)` |
+| 3 | Outlet 40 | 4 | `:broken(:no_comparable_members, some(80))` |
+| 4 | Outlet 50 | 4 | `:level(100)` |
+
+It fails with a `BaseProblem` if the chosen period has no records (`:no_records`), or if the index stands at zero in it (`:index_at_zero`). A break never stands at zero, as the index starts again there, so one that has records can be chosen. Otherwise it fails with `IndexOverflow` if a level is too large against its base in this answer, whether or not `index()` would. One that's too small reads 0.
+
+A call takes about as long as `index()`. The exception is a very long index whose changes of members crowd just before the chosen period, since every earlier level then has to carry them all. With 20,000 changes at the very end of 500,000 periods, choosing the last takes about 12 seconds, where `index()` takes under one.
+
 ## What's proved, and what's tested
 These are proved, for any records and any type of member or period:
 - A panel has each of your records and nothing else, and a period's total is the sum of its records.
@@ -174,7 +213,10 @@ These are proved, for any records and any type of member or period:
 - `periods()` has each recorded period in order, the first period of each gap between them, and no other.
 - Only comparable members move the index. Each level that `index()` gives is 100 times their `after / before` in every link since the base, worked out exactly and then rounded. It fails only if such a level can't be rounded to an F64.
 - The index breaks just when the table of breaks says, and gives the first reason that applies. Each break makes its period the new base, and no link jumps a period that has no records.
-- Nothing overflows or panics in `Panel.new`, `set_aside`, `total`, `compare`, `changes`, `reason`, `explain` or `index`, or in the `change()` and `growth_percent()` of the comparisons and parts that they give you.
+- A chosen period reads exactly 100. Each other level in its run is 100 times that period's exact level over the chosen one's, and is then rounded. So before rounding, the growth over a link is the same whichever period you choose.
+- A rebased index lists the same periods and breaks as `index()`. No two points share a base across a break, and the levels beyond one are measured against the start of their own run.
+- A chosen period is refused just when it has no records or the index stands at zero in it, and the failure says which. Otherwise `rebased_index` fails only if one of its levels can't be rounded to an F64.
+- Nothing overflows or panics in `Panel.new`, `set_aside`, `total`, `compare`, `changes`, `reason`, `explain`, `index` or `rebased_index`, or in the `change()` and `growth_percent()` of the comparisons and parts that they give you.
 
 Where the proofs stop:
 - **Rounding a level** is left to `divide_to_float` in Stet's `big`. It's proved that this is given the exact level, and that you get its answer. That the answer is the nearest F64, or none just when the level is too large, is only tested.
