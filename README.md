@@ -200,27 +200,41 @@ It fails with a `BaseProblem` if the chosen period has no records (`:no_records`
 A call takes about as long as `index()`. The exception is a very long index whose changes of members crowd just before the chosen period, since every earlier level then has to carry them all. With 20,000 changes at the very end of 500,000 periods, choosing the last takes about 12 seconds, where `index()` takes under one.
 
 ## What's proved, and what's tested
-These are proved, for any records and any type of member or period:
+These rules are proved, for any records and any type of member or period.
+
+Records:
 - A panel has each of your records and nothing else, and a period's total is the sum of its records.
-- Records are refused only for the three reasons above, and always for those. The failure names a record that has the fault, and for `:duplicate` and `:too_large` it's the first. Ints, dates and months are never `:misnumbered`.
+- Records are refused just when they're `:duplicate`, `:too_large` or `:misnumbered`. The failure names a record that has the fault, and for a duplicate or a total that's too large, it names the first. Ints, dates and months are never `:misnumbered`.
+- `periods()` has each recorded period in order, the first period of each gap between them, and no other.
+
+Comparisons:
 - The four parts of a change add up exactly to the difference between the two totals.
 - A member of either period is listed once, in exactly one part, and that part counts its amounts on both sides. So it's comparable on both sides or on neither.
 - A member is comparable just when it's in both periods, and sits out neither. So what it records in a period that it sits out is no part of a growth figure or the index, and is still in that period's total.
-- A member's wait is over just when it has a record at least `wait` periods earlier, or was in the earliest period of all. It's set aside, returning or leaving just when the table of reasons says.
-- Spans are refused only for the two faults above, and always for those. The failure names the first faulty span and its fault, and leaves the panel as it was. Spans that are accepted change nothing but who is set aside.
-- A member has a reason just when it's an exclusion, and it's the first that applies in either period. `explain` lists it once, under that reason, and counts its amounts there on both sides. The four reasons add up exactly to the exclusions, on both sides.
 - `growth_percent()` is the continuing members' change over their starting total, times 100, and is none just when that total isn't positive. Rounding never changes its sign, or turns a change into 0.
-- `periods()` has each recorded period in order, the first period of each gap between them, and no other.
-- Only comparable members move the index. Each level that `index()` gives is 100 times their `after / before` in every link since the base, worked out exactly and then rounded. It fails only if such a level can't be rounded to an F64.
+
+Sitting out:
+- A member's wait is over just when it has a record at least `wait` periods earlier, or was in the earliest period of all.
+- A member is set aside, returning or leaving just when the table of reasons says.
+- Spans are refused just when one ends before it starts, or names a member that has no record. The failure names the first such span and its fault, and leaves the panel as it was. Spans that are accepted change nothing but who is set aside.
+- Every exclusion has a reason, and no other member does. It's the first that applies in either period. `explain` lists each exclusion once, under that reason, and counts its amounts there on both sides. The four reasons add up exactly to the exclusions, on both sides.
+
+The index:
+- Only comparable members move the index. Each level is 100, multiplied by their `after / before` for each link since the base. It's worked out exactly, and then rounded.
 - The index breaks just when the table of breaks says, and gives the first reason that applies. Each break makes its period the new base, and no link jumps a period that has no records.
-- A chosen period reads exactly 100. Each other level in its run is 100 times that period's exact level over the chosen one's, and is then rounded. So before rounding, the growth over a link is the same whichever period you choose.
-- A rebased index lists the same periods and breaks as `index()`. No two points share a base across a break, and the levels beyond one are measured against the start of their own run.
-- A chosen period is refused just when it has no records or the index stands at zero in it, and the failure says which. Otherwise `rebased_index` fails only if one of its levels can't be rounded to an F64.
-- Nothing overflows or panics in `Panel.new`, `set_aside`, `total`, `compare`, `changes`, `reason`, `explain`, `index` or `rebased_index`, or in the `change()` and `growth_percent()` of the comparisons and parts that they give you.
+- `index()` fails only if a level can't be rounded to an F64.
+
+A chosen base:
+- The chosen period reads exactly 100. Any period that's linked to it reads 100 times its own exact level, divided by the chosen period's, and then rounded. So before rounding, the growth over a link is the same whichever period you choose.
+- A rebased index has the same periods and breaks as `index()`. Periods on opposite sides of a break never share a base, and those that a break cuts off from the chosen period keep the base that `index()` gives them.
+- A chosen period is refused just when it has no records or the index stands at zero in it, and the failure says which. A break never stands at zero, even if its total is 0. Apart from those refusals, `rebased_index` fails only if a level can't be rounded to an F64, even one beyond a break.
+
+It's also proved that nothing overflows or panics in `Panel.new`, `set_aside`, `total`, `compare`, `changes`, `reason`, `explain`, `index` or `rebased_index`, or in the `change()` and `growth_percent()` of the comparisons and parts that they give you.
 
 Where the proofs stop:
-- **Rounding a level** is left to `divide_to_float` in Stet's `big`. It's proved that this is given the exact level, and that you get its answer. That the answer is the nearest F64, or none just when the level is too large, is only tested.
-- **Your own type of period** is only checked at the periods that have records. Waits, counts and spans go by `number`, so if your numbers skip or repeat after a period that has no records, a wait or a count that crosses it can be miscounted, and a span that starts or ends in such a period can be misplaced. All of the above also rests on your `number` and `next` returning.
+- **Rounding a level** is left to `divide_to_float` in Stet's `big`. It's proved that this is given the exact level, and that you get its answer. That it picks the nearest F64, and fails just when the level is too large, is only tested.
+- **The rules go by your periods' numbers, and not by the calendar.** If the numbers skip or repeat, a wait or a count can be miscounted, or a span can cover the wrong periods, with no warning. Months written as Ints, such as 202612, are never refused. Your own type of period is only checked from each recorded period to the one after it, and not beyond the latest.
+- **Your own `number` and `next`** are assumed to return, without panicking or looping forever.
 - **A `Comparison` or a `Part` that you build or edit yourself** has no limit on its totals. Its `change()` is checked at run time, and panics if it overflows.
 - Running out of memory isn't covered, and nor is running out of stack in `big`'s recursive arithmetic.
 
