@@ -22,7 +22,14 @@ pub fn change<M: Key + Copy + Owned, P: Period>(member: M, from: P) -> Int {
   panel.set_aside([Span<M, P> { member, first: to, last: none }])
   check(panel.reason(member, from, to) == :set_aside)
   check(panel.explain(from, to).part(:set_aside).change() == 10)
-  split.change()
+  change_in(panel, from, to)
+}
+
+// release.sh takes out the claim, unless it's given --with-claim.
+fn change_in<M: Key + Copy + Owned, P: Period>(panel: Panel<M, P>, from: P, to: P) -> Int {
+  claim result == panel.total(to) - panel.total(from)
+
+  panel.compare(from, to).change()
 }
 
 fn check(is_right: Bool) {

@@ -1,0 +1,19 @@
+import local/like_for_like { Period }
+import ./every_call
+
+const open_days: List<Int> = [20260102, 20260105, 20260107]
+
+// Its numbers come from a search of a list.
+data Day { code: Int }
+
+Day is Period {
+  fn number(self) -> Int { open_days.find(@code) else panic("it's closed that day") }
+  fn next(self) -> Day? { Day { code: try open_days.get(@number() + 1) } }
+}
+
+data Shop { region: Text, id: Int }
+
+fn main() {
+  shop = Shop { region: "North", id: 7 }
+  Console.print("{every_call.change<Shop, Day>(shop, Day { code: 20260105 })}")
+}

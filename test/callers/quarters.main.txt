@@ -1,0 +1,18 @@
+import local/like_for_like { Period }
+import ./every_call
+
+data Quarter { year: Int, quarter: Int }
+
+Quarter is Period {
+  fn number(self) -> Int { @year * 4 + @quarter }
+
+  fn next(self) -> Quarter? {
+    if @quarter < 4 { return Quarter { year: @year, quarter: @quarter + 1 } }
+    Quarter { year: @year + 1, quarter: 1 }
+  }
+}
+
+fn main() {
+  quarter = Quarter { year: 2026, quarter: 4 }
+  Console.print("{every_call.change<(Text, Int), Quarter>(("North", 7), quarter)}")
+}
