@@ -19,6 +19,7 @@
 12. A period that's chosen as the base reads exactly 100.
 13. Whichever period is chosen, the growth from one period to the next is the same, before rounding.
 14. A caller who chooses no period has no code to change, and gets the same answers at the same speed. So choosing adds no case to `Reading`, no field to `Point` and no failure to `index()`, and no answer affects another.
+15. A program that uses the package as README.md describes can be released. So no `pub fn` has a `proved require`, even in a private module, as every caller's release would have to prove it for its own types.
 
 ## Other rules
 - A part lists its members in the order of their records in `from`, and arrivals in the order of their records in `to`.

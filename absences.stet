@@ -5,7 +5,7 @@ import ./period { Period }
 import ./schedule { Schedule, Stretch }
 
 // A member sits out `count` periods, starting with each of its returns.
-pub fn after_returns<M: Key + Copy + Owned, P: Period>(
+internal fn after_returns<M: Key + Copy + Owned, P: Period>(
   records: [Record<M, P>],
   first_seen: Map<M, Int>,
   count: Size,

@@ -29,7 +29,7 @@ pub time.YearMonth is Period {
 }
 
 // Finds one of these distinct periods whose `number` and `next` are out of step with another's.
-pub fn find_misnumbered<P: Period>(recorded: [P]) -> P? {
+internal fn find_misnumbered<P: Period>(recorded: [P]) -> P? {
   proved require are_distinct(recorded)
   claim (result is none) == are_in_step(recorded)
   claim if result is some(period) {
