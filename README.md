@@ -199,6 +199,13 @@ It fails with a `BaseProblem` if the chosen period has no records (`:no_records`
 
 A call takes about as long as `index()`. The exception is a very long index whose changes of members crowd just before the chosen period, since every earlier level then has to carry them all. With 20,000 changes at the very end of 500,000 periods, choosing the last takes about 12 seconds, where `index()` takes under one.
 
+## Releasing your program
+A program that has no claims of its own can be released with any type of member or period, as its release proves nothing about this package.
+
+**Once your program has a claim, even about something else, its release proves some of this package's claims again, for your types.** That takes a minute or two the first time. It's tested with Ints, months and dates, with quarters, weeks and trading days of a caller's own, and with members that are text, numbers, tuples or records. It can't be promised for every type, since the proof looks inside your `number` and `next`, and its search has a limit. A claim that your code never panics also needs those two not to, and `year * 52` can overflow if the year is any Int.
+
+If a release fails at a claim in deps/local.like_for_like, give the package Ints in place of your own types: each period's `number()`, and an id for each member. The figures are the same, but nothing then checks your numbering.
+
 ## What's proved, and what's tested
 These rules are proved, for any records and any type of member or period.
 

@@ -201,3 +201,12 @@ pub proof fn standings_share_the_sum<M: Owned>(entries: [Entry<M>]) {
     if (every entry in entries { entry.standing != standing }) { sum_of(entries, standing) == 0 }
   }
 }
+
+pub proof fn entries_keep_the_sums<M: Key + Copy + Owned>(
+  entries: [Entry<M>],
+  members: Map<M, Int>,
+) {
+  require entries.map(entry => entry.amount) == members.values()
+  claim entries.sum(entry => entry.amount) == members.values().sum()
+  claim volume_of(entries) == intake.volume_of(members)
+}

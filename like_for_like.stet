@@ -437,11 +437,20 @@ fn Panel.entries(self, side: P, from: P, to: P) -> List<Entry<M>> {
   }
 
   members = @amounts.get(side) else return []
-  members.entry_list().map(entry => Entry {
+  entries = members.entry_list().map(entry => Entry {
     member: entry.key,
     amount: entry.value,
     standing: @standing(entry.key, from, to) else panic("it's in one of the two"),
   })
+
+  // These keep the periods out of the sums. Without them, a caller's release that proves this again
+  // for dates gets lost in the calendar's arithmetic.
+  proof {
+    prove volume_of(members) <= max_volume
+    comparison.entries_keep_the_sums(entries, members)
+  }
+
+  entries
 }
 
 // The periods from the earliest record to the latest, in order. A run of periods that have no

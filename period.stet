@@ -38,13 +38,55 @@ internal fn find_misnumbered<P: Period>(recorded: [P]) -> P? {
 
   sorted = recorded.sorted_by(item => item.number())
   for at in 1..sorted.size {
+    // A caller's release may prove this again, looking inside its own `number` and `next`. Without
+    // these steps the search gets lost there, though the package's own proof doesn't need them.
+    invariant every done in 1..at {
+      is_in_step(sorted[done - 1], sorted[done])
+        and sorted[done - 1].number() < sorted[done].number()
+    }
+
     (period, later) = (sorted[at - 1], sorted[at])
+
+    // So `later` is the other period that the claim asks for, if this one is at fault.
+    prove period != later
+      and period.number() <= later.number()
+      and recorded.has(period)
+      and recorded.has(later)
     next = period.next() else return period
     if next.number() != period.number().checked_add(1) { return period }
     if next != later and next.number() >= later.number() { return period }
   }
 
+  // Each period was only checked against the one after it.
+  proof neighbors_are_enough(sorted)
   none
+}
+
+proof fn neighbors_are_enough<P: Period>(sorted: [P]) {
+  require every at in 1..sorted.size { sorted[at - 1].number() < sorted[at].number() }
+  require every at in 1..sorted.size { is_in_step(sorted[at - 1], sorted[at]) }
+  claim are_in_step(sorted)
+
+  // The numbers rise throughout, and not just from each period to the next.
+  rising_periods_are_distinct(sorted)
+
+  // So a period is in step with itself,
+  prove every i in 0..sorted.size { is_in_step(sorted[i], sorted[i]) }
+
+  // and with each that comes before it.
+  prove every i in 0..sorted.size {
+    every j in 0..i { is_in_step(sorted[i], sorted[j]) }
+  }
+
+  // Those beyond its neighbor have higher numbers than the neighbor,
+  prove every i in 0..sorted.size {
+    every j in i + 2..sorted.size { sorted[i + 1].number() < sorted[j].number() }
+  }
+
+  // so it's in step with them too.
+  prove every i in 0..sorted.size {
+    every j in i + 2..sorted.size { is_in_step(sorted[i], sorted[j]) }
+  }
 }
 
 // Puts distinct periods in order, and adds the first period of each gap between them. That's enough
