@@ -1,6 +1,6 @@
 // Types of period that a caller might write, and the slips that they're likely to have.
 
-import like_for_like { Panel, Period, Record }
+import like_for_like { Panel, Period, Record, Span, max_volume }
 import time
 
 // One member has a record in each of these periods.
@@ -33,6 +33,45 @@ test "two periods that share a number are refused" {
 test "periods are accepted, gaps and all, for as long as their numbers are right" {
   expect panel_over(weeks([(2026, 9), (2025, 52), (2026, 1)])).periods()
     == weeks([(2025, 52), (2026, 1), (2026, 2), (2026, 9)])
+}
+
+// A has 100 and 100 in this week of 2026 and the next, and B has 100 and 120.
+fn two_weeks(first: Int) -> List<Record<Text, IsoWeek>> {
+  [("A", first, 100), ("A", first + 1, 100), ("B", first, 100), ("B", first + 1, 120)].map(
+    ((member, week, amount)) => Record<Text, IsoWeek> {
+      member,
+      period: IsoWeek { year: 2026, week },
+      amount,
+    }
+  )
+}
+
+test "the latest period is refused if its next isn't numbered one more" {
+  expect Panel.new(two_weeks(52), wait: 0) fails :misnumbered(1)
+  expect panel_over(weeks([(2026, 53)])) fails :misnumbered(0)
+}
+
+test "a span in the next year doesn't move this year's growth" {
+  var panel = Panel.new(two_weeks(51), wait: 0)
+  ends = weeks([(2027, 1), (2027, 4)])
+  panel.set_aside([Span { member: "B", first: ends[0], last: ends[1] }])
+  expect panel.changes().map(split => split.growth_percent()) == [10.0]
+}
+
+test "any other fault is named before that of the latest period" {
+  records = two_weeks(52)
+  expect Panel.new(records + [records[0]], wait: 0) fails :duplicate(4)
+  expect Panel.new(
+    records + [Record { ..records[0], member: "C", amount: max_volume }],
+    wait: 0,
+  ) fails :too_large(4)
+  expect panel_over(weeks([(2026, 53), (2020, 53)])) fails :misnumbered(1)
+}
+
+test "the latest period may have no next" {
+  expect panel_over([Int.max_value()]).periods() == [Int.max_value()]
+  expect panel_over([time.Date { year: 9999, month: 12, day: 31 }]).periods().size == 1
+  expect panel_over([time.YearMonth { year: 9999, month: 12 }]).periods().size == 1
 }
 
 // Its numbers jump from 20264 to 20271, which would end a newcomer's wait six quarters early.
