@@ -82,6 +82,18 @@ pub fn Panel.new(
     names_first_fault(problem, records) and (problem is :misnumbered(_)) == not has_bad_amount
   }
 
+  claim if fails Problem.misnumbered(at) {
+    every earlier in records[..at] { earlier.period != records[at].period }
+  }
+
+  // What follows a record, even the latest, is never taken for that period or an earlier one, and
+  // never skips a number. So a span that starts there can't reach back over the record.
+  claim if succeeds {
+    every record in records {
+      if record.period.next() is some(next) { next.number() == record.period.number() + 1 }
+    }
+  }
+
   // A type of period that keeps the trait's rules is never the reason.
   claim if is_well_numbered<P>() { fails == has_bad_amount }
 
