@@ -24,4 +24,4 @@
 ## Other rules
 - A part lists its members in the order of their records in `from`, and arrivals in the order of their records in `to`.
 - If several records are duplicates or too large, the failure names the first of them. A record that is both is a `:duplicate`.
-- `:misnumbered` is given only if there's neither of those faults. It names the first record of a period that is out of step with a later one, or with one that shares its number.
+- If several periods are `:misnumbered`, the failure names the one with the lowest number that's out of step with its `next`, or with the recorded period after it.

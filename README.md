@@ -70,7 +70,7 @@ Records can come in any order.
 - A **period** is a `time.YearMonth`, a `time.Date`, or an Int that goes up by one, such as a year. Don't write months as 202612, since 202701 isn't the next number. For weeks, quarters or trading days, give your own type a line for the trait [`Period`](period.stet).
 - An **amount** is a whole number of your smallest unit, such as a Decimal's `.units`, and may be negative. An amount of 0 means that the member was present. If a gauge was broken, leave its record out.
 
-`Panel.new` fails with the record's position if a member has two records for one period (`:duplicate`), or if a period's amounts, ignoring their signs, add up to 2^62 or more (`:too_large`). With a type of period of your own, it also fails if the recorded periods break the trait's rules (`:misnumbered`). Each but the latest needs a `next` that's numbered one more, and no two of those periods may share a number. For example, `year * 52 + week` goes wrong in a year that has 53 weeks.
+`Panel.new` fails with the record's position if a member has two records for one period (`:duplicate`), or if a period's amounts, ignoring their signs, add up to 2^62 or more (`:too_large`). With a type of period of your own, it also fails if the recorded periods break the trait's rules (`:misnumbered`). Each needs a `next` that's numbered one more, though the latest may have none, and no two of those periods may share a number. For example, `year * 52 + week` goes wrong in a year that has 53 weeks.
 
 ## Calls
 | Call | What it gives |
@@ -211,7 +211,7 @@ These rules are proved, for any records and any type of member or period.
 
 Records:
 - A panel has each of your records and nothing else, and a period's total is the sum of its records.
-- Records are refused just when they're `:duplicate`, `:too_large` or `:misnumbered`. The failure names a record that has the fault, and for a duplicate or a total that's too large, it names the first. Ints, dates and months are never `:misnumbered`.
+- Records are refused just when they're `:duplicate`, `:too_large` or `:misnumbered`. For a duplicate or a total that's too large, the failure names the first record that has the fault. Only if there's neither is it `:misnumbered`, and then it names the first record of a period that breaks the rules. If an accepted period has a `next`, even the latest, that's numbered one more. Ints, dates and months are never `:misnumbered`.
 - `periods()` has each recorded period in order, the first period of each gap between them, and no other.
 
 Comparisons:
@@ -240,7 +240,7 @@ It's also proved that nothing overflows or panics in `Panel.new`, `set_aside`, `
 
 Where the proofs stop:
 - **Rounding a level** is left to `divide_to_float` in Stet's `big`. It's proved that this is given the exact level, and that you get its answer. That it picks the nearest F64, and fails just when the level is too large, is only tested.
-- **The rules go by your periods' numbers, and not by the calendar.** If the numbers skip or repeat, a wait or a count can be miscounted, or a span can cover the wrong periods, with no warning. Months written as Ints, such as 202612, are never refused. Your own type of period is only checked from each recorded period to the one after it, and not beyond the latest.
+- **The rules go by your periods' numbers, and not by the calendar.** If the numbers skip or repeat, a wait or a count can be miscounted, or a span can cover the wrong periods, with no warning. Months written as Ints, such as 202612, are never refused. Your own type of period is only checked from each recorded period to the one after it, so a slip anywhere else gets through. Quarters numbered `year * 10 + quarter` are accepted if no fourth quarter has a record, and end a wait early.
 - **Your own `number` and `next`** are assumed to return, without panicking or looping forever.
 - **A `Comparison` or a `Part` that you build or edit yourself** has no limit on its totals. Its `change()` is checked at run time, and panics if it overflows.
 - Running out of memory isn't covered, and nor is running out of stack in `big`'s recursive arithmetic.

@@ -139,7 +139,7 @@ pub spec fn has_duplicate<M: Key + Copy + Owned, P: Period>(records: [Record<M, 
   }
 }
 
-// This period is out of step with that of one of the records.
+// This period is out of step with that of one of the records, which may be itself.
 pub spec fn is_misnumbered<M: Key + Copy + Owned, P: Period>(
   records: [Record<M, P>],
   period: P,

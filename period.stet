@@ -28,7 +28,7 @@ pub time.YearMonth is Period {
   fn next(self) -> time.YearMonth? { @plus_months(1) }
 }
 
-// Finds one of these distinct periods whose `number` and `next` are out of step with another's.
+// Finds one of these distinct periods that's out of step with its own `next`, or with another.
 internal fn find_misnumbered<P: Period>(recorded: [P]) -> P? {
   proved require are_distinct(recorded)
   claim (result is none) == are_in_step(recorded)
@@ -57,6 +57,11 @@ internal fn find_misnumbered<P: Period>(recorded: [P]) -> P? {
     if next != later and next.number() >= later.number() { return period }
   }
 
+  latest = try sorted.last()
+  if latest.next() is some(next) and next.number() != latest.number().checked_add(1) {
+    return latest
+  }
+
   // Each period was only checked against the one after it.
   proof neighbors_are_enough(sorted)
   none
@@ -65,6 +70,7 @@ internal fn find_misnumbered<P: Period>(recorded: [P]) -> P? {
 proof fn neighbors_are_enough<P: Period>(sorted: [P]) {
   require every at in 1..sorted.size { sorted[at - 1].number() < sorted[at].number() }
   require every at in 1..sorted.size { is_in_step(sorted[at - 1], sorted[at]) }
+  require if sorted.last() is some(latest) { is_in_step(latest, latest) }
   claim are_in_step(sorted)
 
   // The numbers rise throughout, and not just from each period to the next.
@@ -160,13 +166,13 @@ pub spec fn are_distinct<P: Period>(periods: [P]) -> Bool {
   }
 }
 
-// Unless `other` is this period or an earlier one, this one has a next that's numbered one more,
-// and `other` is that or comes after it.
+// If this period has a next, that's numbered one more. Unless `other` is this period or an earlier
+// one, it has to have one, and `other` is that or comes after it.
 pub spec fn is_in_step<P: Period>(period: P, other: P) -> Bool {
-  if other == period or other.number() < period.number() { return true }
-  period.next() is some(next)
-    and next.number() == period.number() + 1
-    and (other == next or other.number() > next.number())
+  is_no_later = other == period or other.number() < period.number()
+  next = period.next() else return is_no_later
+  next.number() == period.number() + 1
+    and (is_no_later or other == next or other.number() > next.number())
 }
 
 pub spec fn are_in_step<P: Period>(periods: [P]) -> Bool {
