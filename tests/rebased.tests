@@ -75,6 +75,31 @@ test "a period in which the index stands at zero is refused" {
   expect panel.rebased_index(3) fails :index_at_zero
 }
 
+test "a period that's linked to no other is refused if its total is zero or less" {
+  expect readings([[100, 50, 0, 0, 30]], each(3, 4)) fails :index_at_zero
+  expect readings([[100, -50, 70]], 2) fails :index_at_zero
+  expect readings([[0, 5]], 1) fails :index_at_zero
+  expect readings([[each(0, -1)]], 1) fails :index_at_zero
+}
+
+test "the index with no period chosen still starts in a period whose total is zero" {
+  expect panel_of([[0, 5]]).index().map(point => (point.base, point.reading))
+    == [(1, :start), (2, :broken(:growth_from_zero))]
+}
+
+test "a period that's linked to no other reads 100 if its total is positive" {
+  expect readings([[100, 50, 0, 0, 30]], 5)[4] == (5, :broken(:growth_from_zero, 100.0))
+
+  // It's the total of all its members that counts, and not just of the comparable ones.
+  expect readings([[100, -50, 70], [none, 51]], 2)[1] == (2, :broken(:negative_total, 100.0))
+}
+
+test "a period that's linked on either side can be chosen, whatever its total" {
+  expect levels(panel_of([[100, 125], [none, -500]]), 2) == [80.0, 100.0]
+  expect readings([[100], [none, 40, 50], [none, -90]], 2)
+    == [(1, :level(100.0)), (2, :broken(:no_comparable_members, 100.0)), (2, :level(125.0))]
+}
+
 expect BaseProblem.all.map(problem => "{problem}")
   == ["the chosen period has no records", "the index stands at zero in the chosen period"]
 
@@ -103,6 +128,7 @@ test "a fault of the chosen period comes before an overflow" {
   panel = panel_of(relay(List.filled(18, (1, huge)) + [(1, 0)]))
   expect panel.rebased_index(20) fails :index_at_zero
   expect panel.rebased_index(21) fails :no_records
+  expect readings(relay(List.filled(18, (1, huge)) + [(1, -1)]), 20) fails :index_at_zero
 }
 
 test "no level reaches across a break, on either side of the chosen period" {
