@@ -605,6 +605,11 @@ pub fn Panel.rebased_index(self, base: P) -> List<RebasedPoint<P>>
     }
   }
 
+  // It never does so unless it has a positive total, or another period is measured against it.
+  claim if succeeds {
+    @total(base) > 0 or any point in result { point.period != base and point.base == base }
+  }
+
   // Where nobody is comparable a break shows, and no base is shared across any break.
   claim if succeeds {
     every at in 1..result.size {

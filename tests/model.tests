@@ -174,7 +174,9 @@ fn expect_same_for_every_base(rows: [Row], rules: Rules, panel: Panel<Int, Int>)
     }
 
     chosen = points.first_where(exact => exact.point.period == base) else panic("it has a record")
-    if chosen.top.is_zero() {
+    is_alone = points.count(exact => exact.point.base == chosen.point.base) == 1
+    total = rows.filter(row => row.period == base).sum(row => row.amount)
+    if chosen.top.is_zero() or (is_alone and total <= 0) {
       expect panel.rebased_index(base) fails :index_at_zero
     } else {
       expect panel.rebased_index(base) == points.map(exact => model_rebased(exact, chosen))
