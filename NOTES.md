@@ -20,6 +20,7 @@
 13. Whichever period is chosen, the growth from one period to the next is the same, before rounding.
 14. A caller who chooses no period has no code to change, and gets the same answers at the same speed. So choosing adds no case to `Reading`, no field to `Point` and no failure to `index()`, and no answer affects another.
 15. A program that uses the package as README.md describes can be released. So no `pub fn` has a `proved require`, even in a private module, as every caller's release would have to prove it for its own types.
+16. A chosen period that's accepted is linked to another period, or has a positive total.
 
 ## Other rules
 - A part lists its members in the order of their records in `from`, and arrivals in the order of their records in `to`.

@@ -195,7 +195,7 @@ It gives a `RebasedPoint` for each of `periods()`, and the first has a level lik
 | 3 | Outlet 40 | 4 | `:broken(:no_comparable_members, some(80))` |
 | 4 | Outlet 50 | 4 | `:level(100)` |
 
-It fails with a `BaseProblem` if the chosen period has no records (`:no_records`), or if the index stands at zero in it (`:index_at_zero`). A break never stands at zero, as the index starts again there, so one that has records can be chosen. Otherwise it fails with `IndexOverflow` if a level is too large against its base in this answer, whether or not `index()` would. One that's too small reads 0.
+It fails with a `BaseProblem` if the chosen period has no records (`:no_records`), or if nothing can be measured against it (`:index_at_zero`). That's when the index stands at zero in it, or when it's linked to no other period and its total is zero or less, like a second month with no rain. A break never stands at zero, as the index starts again there, so one can be chosen if it has a positive total or the next period is linked to it. Otherwise it fails with `IndexOverflow` if a level is too large against its base in this answer, whether or not `index()` would. One that's too small reads 0.
 
 A call takes about as long as `index()`. The exception is a very long index whose changes of members crowd just before the chosen period, since every earlier level then has to carry them all. With 20,000 changes at the very end of 500,000 periods, choosing the last takes about 12 seconds, where `index()` takes under one.
 
@@ -234,7 +234,8 @@ The index:
 A chosen base:
 - The chosen period reads exactly 100. Any period that's linked to it reads 100 times its own exact level, divided by the chosen period's, and then rounded. So before rounding, the growth over a link is the same whichever period you choose.
 - A rebased index has the same periods and breaks as `index()`. Periods on opposite sides of a break never share a base, and those that a break cuts off from the chosen period keep the base that `index()` gives them.
-- A chosen period is refused just when it has no records or the index stands at zero in it, and the failure says which. A break never stands at zero, even if its total is 0. Apart from those refusals, `rebased_index` fails only if a level can't be rounded to an F64, even one beyond a break.
+- A chosen period that's accepted is linked to another period, or has a positive total.
+- A chosen period is refused as `:no_records` just when it has none. Any other is refused as `:index_at_zero` just when the index stands at zero in it, or it's linked to no other period and its total is zero or less. Apart from those refusals, `rebased_index` fails only if a level can't be rounded to an F64, even one beyond a break.
 
 It's also proved that nothing overflows or panics in `Panel.new`, `set_aside`, `total`, `compare`, `changes`, `reason`, `explain`, `index` or `rebased_index`, or in the `change()` and `growth_percent()` of the comparisons and parts that they give you.
 

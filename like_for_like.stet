@@ -572,7 +572,9 @@ pub fn Panel.rebased_index(self, base: P) -> List<RebasedPoint<P>>
   claim (fails BaseProblem.no_records) == not @recorded_periods().has(base)
   claim every chosen in 0..listed.size {
     if listed[chosen] == base and @recorded_periods().has(base) {
-      (fails BaseProblem.index_at_zero) == (@exact_level(listed, chosen).top == 0)
+      (fails BaseProblem.index_at_zero)
+        == (@exact_level(listed, chosen).top == 0
+          or (not @is_linked(listed, chosen) and @total(base) <= 0))
     }
   }
 
@@ -637,7 +639,9 @@ pub fn Panel.rebased_index(self, base: P) -> List<RebasedPoint<P>>
   prove every at in 0..periods.size { (periods[at] == base) == (at == chosen) }
 
   steps = @steps(periods)
-  if steps[chosen].is_at_zero() { fail BaseProblem.index_at_zero }
+  if steps[chosen].is_at_zero() or (rebase.stands_alone(steps, chosen) and @total(base) <= 0) {
+    fail BaseProblem.index_at_zero
+  }
 
   // What `rebase` claims of the steps is what's claimed here of the records.
   prove every at in 0..steps.size {
@@ -778,6 +782,12 @@ spec fn Panel.reads_rightly(self, periods: [P], at: Int, reading: Reading) -> Bo
 spec fn Panel.break_at(self, periods: [P], at: Int) -> Break? {
   if not (1 <= at < periods.size) { return none }
   @break_between(periods[at - 1], periods[at], @exact_level(periods, at - 1))
+}
+
+// `index()` links `periods[at]` to the period before it, or to the one after.
+spec fn Panel.is_linked(self, periods: [P], at: Int) -> Bool {
+  (at >= 1 and @break_at(periods, at) is none)
+    or (at + 1 < periods.size and @break_at(periods, at + 1) is none)
 }
 
 // The position of the base that `index()` gives `periods[at]`, which is the latest break, or

@@ -7,7 +7,8 @@ import ./period { Period }
 // Why a period can't be the base.
 pub table BaseProblem | message: Str {
   no_records          | "the chosen period has no records"
-  index_at_zero       | "the index stands at zero in the chosen period"
+  // The index stands at zero in it, or it's linked to no other and its total is zero or less.
+  index_at_zero       | "nothing can be measured against a chosen period at or below zero"
 }
 
 pub BaseProblem is Shown {
@@ -50,6 +51,11 @@ internal fn Step.link_to(self, period: P, before: Int, after: Int) -> Step<P> {
 }
 
 internal fn Step.is_at_zero(self) -> Bool { @link is :linked(_, 0) }
+
+// Whether the step at this position is the only one in its run.
+internal fn stands_alone<P: Period>(steps: [Step<P>], at: Int) -> Bool {
+  steps[at].start == at and steps.get(at + 1)?.start != at
+}
 
 // The levels are chained outward from the chosen period. Dividing each by the chosen one would give
 // the same answers, but multiplies two long numbers for every period, which is far slower.

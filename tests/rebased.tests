@@ -100,8 +100,10 @@ test "a period that's linked on either side can be chosen, whatever its total" {
     == [(1, :level(100.0)), (2, :broken(:no_comparable_members, 100.0)), (2, :level(125.0))]
 }
 
-expect BaseProblem.all.map(problem => "{problem}")
-  == ["the chosen period has no records", "the index stands at zero in the chosen period"]
+expect BaseProblem.all.map(problem => "{problem}") == [
+  "the chosen period has no records",
+  "nothing can be measured against a chosen period at or below zero",
+]
 
 test "a level is too large or not by what it reads against the chosen period" {
   panel = panel_of(relay(List.filled(18, (1, huge))))
