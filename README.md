@@ -101,7 +101,9 @@ A comparison's `growth_percent()` is the continuing members' growth, or none unl
 ## The wait
 A newcomer sits out `wait` periods, counting from its first record. A shop that opens in February is first comparable from February to March if the wait is 0, from March to April if it's 1, and from the next February to March if it's 12.
 
-The members of the earliest period don't wait, as the records can't say how old they are. If some may be new, begin your records `wait` periods before the first that you report on. **One stray early record, such as 1026 typed for 2026, makes newcomers of everyone else.**
+The members of the earliest period don't wait, as the records can't say how old they are. If some may be new, **your records must begin at least a whole wait before the *earlier* of the two periods that you compare.** To report on period 25 against period 13, a year before, with a wait of 12, begin them in period 1 or earlier, and not in 13. Say that A always has 100, and B opens in 13 with 10 and then has 100. Records from period 1 give growth of 0%. Records from period 13 give 81.8%, as B then looks as old as A.
+
+**One stray early record, such as 1026 typed for 2026, makes newcomers of everyone else.**
 
 A member that goes away and comes back is a departure and then an arrival, and doesn't wait again. To have it sit out then, give a returning count.
 

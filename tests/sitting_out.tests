@@ -220,3 +220,14 @@ test "each exclusion has the first reason that applies, in either direction" {
 }
 
 expect Reason.all.map(reason => "{reason}") == ["set aside", "newcomer", "returning", "leaving"]
+
+test "a newcomer only waits if the records begin a whole wait before the earlier period" {
+  records = records_of([
+    List.filled<Int?>(25, 100),
+    List.filled<Int?>(12, none) + [some(10)] + List.filled<Int?>(12, 100),
+  ])
+  expect Panel.new(records, wait: 12).compare(13, 25).growth_percent() == 0.0
+
+  too_late = Panel.new(records.filter(record => record.period >= 13), wait: 12)
+  expect too_late.compare(13, 25).growth_percent()?.to_fixed(1) == "81.8"
+}
