@@ -107,6 +107,14 @@ The members of the earliest period don't wait, as the records can't say how old 
 
 A member that goes away and comes back is a departure and then an arrival, and doesn't wait again. To have it sit out then, give a returning count.
 
+**One small record can let a part-month count.** The wait and the counts go by a shop's records, which can't say when it really traded. In each of these, A has 100 in all four periods and the index should stay at 100, as it does with the cure:
+
+| The record | B's amounts | With | The index ends at | The cure |
+|-|-|-|-|-|
+| A deposit before B opens | –, 1, 40, 100 | a wait of 1 | 142.9 | Set B aside from 2 to 3 |
+| Zeros that a spreadsheet filled in | 0, 0, 40, 100 | a wait of 12 | 200 | Leave the zeros out |
+| A refund after B closes | 100, 40, −5, – | a leaving count of 1 | 70 | Set B aside from 2, with no end |
+
 ## Refits, closings and reopenings
 A shop that shuts or reopens in the middle of a month records a part-month, which would read as real change. Keep the record, so that the totals stay true, and have the shop sit that period out. Here Harbour is refitted in period 2:
 
@@ -144,6 +152,8 @@ An exclusion has one reason, which is the first of these that applies in either 
 Both counts are 0 unless you give them. Spans and counts apply to the members of the earliest period too, and a period with no records is an absence for everyone. The wait runs on while a member sits out. Sitting out never changes a total, an arrival or a departure, and doesn't matter in a period between the two that are compared.
 
 **With a leaving count, adding a later period can reveal a leaving, and so revise earlier figures.** A shop's last month counts until there's a next month that it's missing from.
+
+**A refund after a shop closes, a deposit before it opens or reopens, or a filled-in zero is a record like any other.** It uses up the count or the wait, so the part-month beside it reads as real change, and stays in the index for good. Set the shop aside over both, or leave the zeros out, as in the table under [The wait](#the-wait).
 
 `explain` gives the parts `set_aside`, `newcomer`, `returning` and `leaving`, which `part(reason)` also finds. Each has `members`, `before`, `after` and `change()`, and its members keep their order among the exclusions.
 

@@ -231,3 +231,24 @@ test "a newcomer only waits if the records begin a whole wait before the earlier
   too_late = Panel.new(records.filter(record => record.period >= 13), wait: 12)
   expect too_late.compare(13, 25).growth_percent()?.to_fixed(1) == "81.8"
 }
+
+const steady: List<Int?> = [100, 100, 100, 100]
+const flat: List<Reading> = [:start, :linked(100.0), :linked(100.0), :linked(100.0)]
+
+test "a refund after a shop has closed lets its last part-month count, unless it's set aside" {
+  rows: List<List<Int?>> = [steady, [100, 40, -5]]
+  expect readings(panel_of(rows, leaving: 1))
+    == [:start, :linked(70.0), :linked(70.0), :linked(70.0)]
+  expect readings(panel_of(rows, [("B", 2, none)], leaving: 1)) == flat
+}
+
+test "a deposit before a shop opens lets its first part-month count, unless it's set aside" {
+  rows: List<List<Int?>> = [steady, [none, 1, 40, 100]]
+  expect readings(panel_of(rows, wait: 1))[3] is :linked(level) and level.to_fixed(1) == "142.9"
+  expect readings(panel_of(rows, [("B", 2, 3)], wait: 1)) == flat
+}
+
+test "zeros before a shop opens spare it its wait, unless they're left out" {
+  expect readings(panel_of([steady, [0, 0, 40, 100]], wait: 12))[3] == :linked(200.0)
+  expect readings(panel_of([steady, [none, none, 40, 100]], wait: 12)) == flat
+}
