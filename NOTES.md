@@ -1,8 +1,7 @@
 # Notes
 
 ## Open questions about the spec
-1. **What should a chosen base do to an index that has breaks?** The ticket measures every period against the chosen one, but rule 6 says that no level reaches across a break, and the rule is kept. So only the periods that are linked to the chosen one are measured against it, and those beyond a break of any kind keep their own base and levels. The break that begins the chosen period's run still shows, and has a level too, so a break can be chosen and reads 100. Would you rather have such an index refused, or the other periods left without levels?
-2. **May a chosen base be slower than `index()` on a very long, lopsided index?** An exact level carries every change of members between it and the base. So with 20,000 changes at the very end of 500,000 periods, choosing the last takes about 12 seconds, where `index()` takes under one. That's within the times that were accepted for an exact index, so it's left exact.
+None.
 
 ## Rules that must always hold
 1. The four parts of a change add up exactly to the difference between the two totals.
@@ -15,7 +14,7 @@
 8. What a member records in a period that it sits out never moves the index or a growth figure, and still counts in that period's total.
 9. Every exclusion has exactly one reason, and the reasons add up exactly to the exclusions, on both sides.
 10. A caller who uses no spans, counts or reasons has no code to change, and gets the same answers at the same speed as without them. So they add no case to `Problem` or `Standing`, and no field to `Comparison` or `Part`.
-11. The index stays exact, even where that makes a very long one slow. Each level is rounded once, whatever its base.
+11. The index stays exact, even where that makes a very long one slow. So does a chosen base, and each level is rounded once, whatever its base.
 12. A period that's chosen as the base reads exactly 100.
 13. Whichever period is chosen, the growth from one period to the next is the same, before rounding.
 14. A caller who chooses no period has no code to change, and gets the same answers at the same speed. So choosing adds no case to `Reading`, no field to `Point` and no failure to `index()`, and no answer affects another.

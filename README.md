@@ -209,7 +209,7 @@ It gives a `RebasedPoint` for each of `periods()`, and the first has a level lik
 
 It fails with a `BaseProblem` if the chosen period has no records (`:no_records`), or if nothing can be measured against it (`:index_at_zero`). That's when the index stands at zero in it, or when it's linked to no other period and its total is zero or less, like a second month with no rain. A break never stands at zero, as the index starts again there, so one can be chosen if it has a positive total or the next period is linked to it. Otherwise it fails with `IndexOverflow` if a level is too large against its base in this answer, whether or not `index()` would. One that's too small reads 0.
 
-A call takes about as long as `index()`. The exception is a very long index whose changes of members crowd just before the chosen period, since every earlier level then has to carry them all. With 20,000 changes at the very end of 500,000 periods, choosing the last takes about 12 seconds, where `index()` takes under one.
+A call takes about as long as `index()`. The exception is a very long index in which many periods come before many changes of members, and the chosen period comes after them. Its levels stay exact, so each has to carry every change between it and the chosen period. The changes needn't come just before that period. With 20,000 changes at the very end of 500,000 periods, choosing the last takes about 12 seconds, where `index()` takes under one. With 10,000 that start at period 70,000 of 100,000, it takes two to three times as long as `index()`.
 
 ## Releasing your program
 A program that has no claims of its own can be released with any type of member or period, as its release proves nothing about this package.
