@@ -91,6 +91,11 @@ test "a period whose next isn't numbered one more is refused" {
   expect panel_over(quarters) fails :misnumbered(1)
 }
 
+test "a slip that doesn't come straight after a recorded period gets through" {
+  quarters = [(2026, 3), (2027, 1)].map(((year, quarter)) => Quarter { year, quarter })
+  expect panel_over(quarters).periods().map(period => period.quarter) == [3, 4, 1]
+}
+
 // It comes from a calendar that was only filled in as far as the third term.
 data Term { count: Int }
 
