@@ -14,7 +14,7 @@ None.
 8. What a member records in a period that it sits out never moves the index or a growth figure, and still counts in that period's total.
 9. Every exclusion has exactly one reason, and the reasons add up exactly to the exclusions, on both sides.
 10. A caller who uses no spans, counts or reasons has no code to change, and gets the same answers at the same speed as without them. So they add no case to `Problem` or `Standing`, and no field to `Comparison` or `Part`.
-11. The index stays exact, even where that makes a very long one slow. So does a chosen base, and each level is rounded once, whatever its base.
+11. The index stays exact, with or without a chosen base, even where that makes a very long one slow. Each level is rounded once.
 12. A period that's chosen as the base reads exactly 100.
 13. Whichever period is chosen, the growth from one period to the next is the same, before rounding.
 14. A caller who chooses no period has no code to change, and gets the same answers at the same speed. So choosing adds no case to `Reading`, no field to `Point` and no failure to `index()`, and no answer affects another.

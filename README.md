@@ -212,9 +212,9 @@ It fails with a `BaseProblem` if the chosen period has no records (`:no_records`
 A call takes about as long as `index()`. The exception is a very long index in which many periods come before many changes of members, and the chosen period comes after them. Its levels stay exact, so each has to carry every change between it and the chosen period. The changes needn't come just before that period. With 20,000 changes at the very end of 500,000 periods, choosing the last takes about 12 seconds, where `index()` takes under one. With 10,000 that start at period 70,000 of 100,000, it takes two to three times as long as `index()`.
 
 ## Releasing your program
-A program that has no claims of its own can be released with any type of member or period, as its release proves nothing about this package.
+A program that has nothing else to prove can be released with any type of member or period, as this package gives its release nothing to prove either.
 
-**Once your program has a claim, even about something else, its release proves some of this package's claims again, for your types.** That takes a minute or two the first time. It's tested with Ints, months and dates, with quarters, weeks and trading days of a caller's own, and with members that are text, numbers, tuples or records. It can't be promised for every type, since the proof looks inside your `number` and `next`, and its search has a limit. A claim that your code never panics also needs those two not to, and `year * 52` can overflow if the year is any Int.
+**Once your release has something to prove, even a claim about something else, it also proves some of this package's claims again, for your types.** That takes a minute or two the first time. [slow/release_with_claim.sh](slow/release_with_claim.sh) tests it with Ints, months and dates, with quarters, weeks and trading days of a caller's own, and with members that are text, numbers, tuples or records. It can't be promised for every type, since the proof looks inside your `number` and `next`, and its search has a limit. A claim that your code never panics also needs those two not to, and `year * 52` can overflow if the year is any Int.
 
 If a release fails at a claim in deps/local.like_for_like, give the package Ints in place of your own types: each period's `number()`, and an id for each member. The figures are the same, but nothing then checks your numbering.
 
