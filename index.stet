@@ -1,7 +1,8 @@
-// Links comparable changes into an index, and decides where it has to break.
+// Links comparable changes into an index. `Step.next` decides whether a period is linked or broken,
+// and `Chain.advance` works out the level that follows. Both kinds of index are made of those two.
 
 import big
-import ./comparison { Comparison, Part }
+import ./comparison { Part }
 import ./period { Period }
 
 // The index's level in a base period, which is its first period and each one where it breaks.
@@ -33,11 +34,88 @@ pub IndexOverflow is Shown {
   fn text(self) -> Text { "the index has grown too large for a floating-point number" }
 }
 
-// The index since its latest base. Its level is exactly `total * numerator / denominator`, so
-// rounding errors never add up. `total` is kept out of the fraction, which then only has to grow
-// when the comparable members change.
-pub type Chain<P: Period> {
-  pub readonly base: P,
+// How a period follows the one before. A link has the comparable totals, before and after.
+internal type Link = start | linked(Int, Int) | broken(Break)
+
+// One period of an index, before its level is worked out. A run is the periods from the first, or
+// from a break, up to the next break. `start` is the position where this period's run begins.
+internal data Step<P: Period> {
+  period: P,
+  start: Int,
+  link: Link,
+
+  // The exact level against the start of the run, which only proofs see.
+  level: ProofOnly<Fraction>,
+}
+
+internal fn Step.begin_run(period: P, at: Int, link: Link) -> Step<P> {
+  Step { period, start: at, link, level: proof_only(Fraction { top: 100, bottom: 1 }) }
+}
+
+internal fn Step.is_at_zero(self) -> Bool { @link is :linked(_, 0) }
+
+// Links the following period, whose position is `at`, or else begins a new run there.
+internal fn Step.next<P: Period, M: Owned>(
+  self,
+  period: P,
+  at: Int,
+  comparable: Part<M>,
+) -> Step<P> {
+  spec before = comparable.before
+  spec after = comparable.after
+
+  proved require @is_at_zero() == (@level.top == 0)
+  claim (result.link is :broken(:no_comparable_members)) == comparable.members.is_empty()
+  claim (result.link is :linked(_, _))
+    == (not comparable.members.is_empty() and before > 0 and after >= 0 and not @is_at_zero())
+
+  // Only the comparable totals move the level, and nothing of it is kept past a break.
+  claim result.period == period
+    and match @level.break_for(comparable.members.is_empty(), before, after) {
+      some(reason) => result.link == :broken(reason)
+        and result.start == at
+        and result.level == Fraction { top: 100, bottom: 1 }
+      none => result.link == :linked(before, after)
+        and result.start == @start
+        and result.level == @level.times(after, before)
+    }
+
+  if @reason_to_break(comparable) is some(reason) {
+    return Step.begin_run(period, at, :broken(reason))
+  }
+
+  Step {
+    period,
+    start: @start,
+    link: :linked(comparable.before, comparable.after),
+    level: proof_only(@level.times(after, before)),
+  }
+}
+
+fn Step.reason_to_break<P: Period, M: Owned>(self, comparable: Part<M>) -> Break? {
+  if comparable.members.is_empty() { return :no_comparable_members }
+  if comparable.before < 0 or comparable.after < 0 { return :negative_total }
+  if comparable.before == 0 { return :growth_from_zero }
+  if @is_at_zero() { :index_at_zero } else { none }
+}
+
+// `level` is the step's level against `base`, which only a linked period shows.
+internal fn Step.point(self, base: P, level: F64) -> Point<P> {
+  Point {
+    period: @period,
+    base,
+    reading: match @link {
+      :start => :start
+      :linked(_, _) => :linked(level)
+      :broken(reason) => :broken(reason)
+    },
+  }
+}
+
+// A level, which is exactly `total * numerator / denominator`, so rounding errors never add up.
+// `total` is kept out of the fraction, which then only has to grow when the comparable members
+// change.
+pub type Chain {
   total: Int,
   numerator: big.Integer,
   denominator: big.Integer,
@@ -49,12 +127,11 @@ pub type Chain<P: Period> {
   claim @level.bottom > 0 and @level.equals(@total * @numerator.value(), @denominator.value())
   claim (@level.top == 0) == (@total == 0)
 
-pub fn Chain.new(base: P) -> Chain<P> {
-  claim result.base == base and result.is_at_base_level()
+pub fn Chain.new() -> Chain {
+  claim result.is_at_base_level()
   claim result.level == Fraction { top: 100, bottom: 1 }
 
   Chain {
-    base,
     total: base_level,
     numerator: big.Integer.from_int(1),
     denominator: big.Integer.from_int(1),
@@ -62,78 +139,40 @@ pub fn Chain.new(base: P) -> Chain<P> {
   }
 }
 
-// Links the next change, or else starts again from its later period.
-pub fn Chain.advance<P: Period, M: Owned>(edit self, split: Comparison<M, P>) -> Point<P>
-    fails IndexOverflow {
-  spec comparable = split.continuing
+// Multiplies the level by a link's `after / before`, or starts again from the base level where
+// there's no link. It gives the nearest F64 to the new level.
+internal fn Chain.advance(edit self, link: Link) -> F64 fails IndexOverflow {
+  proved require if link is :linked(before, after) { before > 0 and after >= 0 and @level.top != 0 }
 
-  claim if succeeds { result.period == split.to and result.base == @base }
-  claim if comparable.members.is_empty() { succeeds }
+  claim if link is :broken(:no_comparable_members) { succeeds }
   claim if succeeds {
-    (result.reading is :broken(:no_comparable_members)) == comparable.members.is_empty()
-  }
-
-  claim if succeeds {
-    (result.reading is :linked(_))
-      == (not comparable.members.is_empty()
-        and comparable.before > 0
-        and comparable.after >= 0
-        and old @total > 0)
-  }
-
-  // Only the comparable totals move the level, and nothing of it is kept past a break.
-  claim if succeeds {
-    if result.reading is :linked(_) {
-      @base == old @base and @is_scaled(old self, comparable.before, comparable.after)
+    if link is :linked(before, after) {
+      @is_scaled(old self, before, after)
     } else {
-      @base == split.to and @is_at_base_level()
+      @is_at_base_level()
     }
   }
 
-  // The reading is the reason to break if there's one, or else the exact level, rounded once.
-  spec scaled = (old @level).times(comparable.after, comparable.before)
-  claim match (old @level).break_for(
-    comparable.members.is_empty(),
-    comparable.before,
-    comparable.after,
-  ) {
-    some(reason) => succeeds
-      and result.reading == :broken(reason)
-      and @level == Fraction { top: 100, bottom: 1 }
-    none => if succeeds {
-      result.reading is :linked(level) and scaled.rounds_to(level) and @level == scaled
-    } else {
-      scaled.rounds_to(none)
-    }
+  // The level stays exact, and is rounded once. A base reads exactly 100.
+  claim if link is :linked(before, after) {
+    @level == (old @level).times(after, before)
+      and if succeeds { @level.rounds_to(result) } else { @level.rounds_to(none) }
+  } else {
+    @level == Fraction { top: 100, bottom: 1 } and succeeds and result == 100.0
   }
 
-  if reason_to_break(split.continuing, is_at_zero: @total == 0) is some(reason) {
-    self = Chain.new(split.to)
-    return Point { period: split.to, base: @base, reading: :broken(reason) }
+  :linked(before, after) = link else {
+    self = Chain.new()
+    return F64(base_level)
   }
 
-  @link(split.continuing.before, split.continuing.after)
-  Point { period: split.to, base: @base, reading: :linked(@rounded()) }
+  @scale(before, after)
+  @rounded()
 }
 
-// The nearest F64 to the level.
-internal fn Chain.rounded(self) -> F64 fails IndexOverflow {
-  claim if succeeds { @level.rounds_to(result) } else { @level.rounds_to(none) }
-
-  @numerator.mul_int(@total).divide_to_float(@denominator) else fail IndexOverflow {}
-}
-
-internal fn reason_to_break<M: Owned>(comparable: Part<M>, is_at_zero: Bool) -> Break? {
-  if comparable.members.is_empty() { return :no_comparable_members }
-  if comparable.before < 0 or comparable.after < 0 { return :negative_total }
-  if comparable.before == 0 { return :growth_from_zero }
-  if is_at_zero { :index_at_zero } else { none }
-}
-
-// Multiplies the level by `after / before`.
-internal fn Chain.link(edit self, before: Int, after: Int) {
+fn Chain.scale(edit self, before: Int, after: Int) {
   proved require before > 0 and after >= 0 and @total > 0
-  claim @base == old @base and @is_scaled(old self, before, after)
+  claim @is_scaled(old self, before, after)
   claim @level == (old @level).times(after, before)
 
   if before != @total {
@@ -145,12 +184,18 @@ internal fn Chain.link(edit self, before: Int, after: Int) {
   @level = proof_only(@level.times(after, before))
 }
 
+fn Chain.rounded(self) -> F64 fails IndexOverflow {
+  claim if succeeds { @level.rounds_to(result) } else { @level.rounds_to(none) }
+
+  @numerator.mul_int(@total).divide_to_float(@denominator) else fail IndexOverflow {}
+}
+
 pub spec fn Chain.is_at_base_level(self) -> Bool {
   @total * @numerator.value() == 100 * @denominator.value()
 }
 
 // This level is the earlier one times `after / before`, with the fractions multiplied out.
-pub spec fn Chain.is_scaled(self, earlier: Chain<P>, before: Int, after: Int) -> Bool {
+pub spec fn Chain.is_scaled(self, earlier: Chain, before: Int, after: Int) -> Bool {
   @total * @numerator.value() * earlier.denominator.value() * before
     == earlier.total * earlier.numerator.value() * @denominator.value() * after
 }

@@ -5,10 +5,10 @@ pub module
 
 import ./absences
 import ./comparison { Entry }
-import ./index { Fraction }
+import ./index { Chain, Fraction, Step }
 import ./intake { has_duplicate, is_misnumbered, names_first_fault, sum_in, volume, volume_of }
 import ./period { are_in_step, is_timeline, is_well_numbered }
-import ./rebase { Step }
+import ./rebase
 import ./schedule { Schedule }
 import ./span
 
@@ -524,37 +524,17 @@ pub fn Panel.index(self) -> List<Point<P>> fails IndexOverflow {
 
   periods = @periods()
   first = periods.first() else return []
-  var chain = index.Chain.new(first)
+  var step = Step.begin_run(first, 0, :start), chain = Chain.new()
   var points: List<Point<P>> = [Point { period: first, base: first, reading: :start }]
   for at in 1..periods.size {
-    invariant points.size == at and chain.base == points[at - 1].base
-    invariant chain.level == @exact_level(periods, at - 1)
-
-    // Every point so far reads rightly.
+    invariant @is_step(periods, at - 1, step) and chain.level == step.level
+    invariant points.size == at and points[at - 1].base == periods[step.start]
+    invariant every done, point in points { point.period == periods[done] }
+    invariant every done in 1..at { @breaks_rightly(points[done - 1], points[done]) }
     invariant every done in 1..at { @reads_rightly(periods, done, points[done].reading) }
 
-    (from, to) = (periods[at - 1], periods[at])
-    split = @compare(from, to)
-    spec comparable = split.continuing
-
-    prove if not comparable.members.is_empty() {
-      @standing(comparable.members[0], from, to) == :continuing
-    }
-
-    // The part is empty just when nobody is comparable, which is how the claims word a break.
-    prove comparable.members.is_empty()
-      == every member: M { @standing(member, from, to) != :continuing }
-
-    // So the claims and the chain agree on where it breaks.
-    prove @break_between(from, to, chain.level)
-      == chain.level.break_for(comparable.members.is_empty(), comparable.before, comparable.after)
-    prove if @break_between(from, to, chain.level) is none {
-      @exact_level(periods, at) == chain.level.times(comparable.after, comparable.before)
-    }
-
-    point = chain.advance(split)
-
-    // The new point reads rightly too, which keeps the invariant.
+    step = @step_after(step, periods, at)
+    point = step.point(base: periods[step.start], level: chain.advance(step.link))
     prove @reads_rightly(periods, at, point.reading)
     points.push(point)
   }
@@ -659,7 +639,29 @@ pub fn Panel.rebased_index(self, base: P) -> List<RebasedPoint<P>>
   points
 }
 
-// The index's links and breaks, without its levels, which may be too large against another base.
+// The step for `periods[at]`, given the one before it.
+fn Panel.step_after(self, earlier: Step<P>, periods: [P], at: Int) -> Step<P> {
+  proved require 1 <= at < periods.size and @is_step(periods, at - 1, earlier)
+  claim never panics
+  claim @is_step(periods, at, result)
+  claim (result.link is :broken(:no_comparable_members))
+    == @compare(periods[at - 1], periods[at]).continuing.members.is_empty()
+
+  (from, to) = (periods[at - 1], periods[at])
+  comparable = @compare(from, to).continuing
+  prove if not comparable.members.is_empty() {
+    @standing(comparable.members[0], from, to) == :continuing
+  }
+
+  // The part is empty just when nobody is comparable, so the claims and the step agree on where the
+  // index breaks.
+  prove @break_between(from, to, earlier.level)
+    == earlier.level.break_for(comparable.members.is_empty(), comparable.before, comparable.after)
+  earlier.next(to, at, comparable)
+}
+
+// All of the steps, which a chosen base needs before it can give any level. `index()` takes them
+// one at a time instead, so that it can stop at the first level that's too large.
 fn Panel.steps(self, periods: [P]) -> List<Step<P>> {
   claim never panics
   claim result.size == periods.size and rebase.are_chained(result)
@@ -671,18 +673,7 @@ fn Panel.steps(self, periods: [P]) -> List<Step<P>> {
     invariant steps.size == at and rebase.are_chained(steps)
     invariant every done, step in steps { @is_step(periods, done, step) }
 
-    (earlier, period) = (steps[at - 1], periods[at])
-    comparable = @compare(periods[at - 1], period).continuing
-    prove if not comparable.members.is_empty() {
-      @standing(comparable.members[0], periods[at - 1], period) == :continuing
-    }
-
-    prove @break_between(periods[at - 1], period, earlier.level)
-      == earlier.level.break_for(comparable.members.is_empty(), comparable.before, comparable.after)
-    steps.push(match index.reason_to_break(comparable, earlier.is_at_zero()) {
-      some(reason) => Step.begin_run(period, at, :broken(reason))
-      none => earlier.link_to(period, comparable.before, comparable.after)
-    })
+    steps.push(@step_after(steps[at - 1], periods, at))
   }
 
   steps
@@ -799,12 +790,21 @@ spec fn Panel.run_start(self, periods: [P], at: Int) -> Int {
   if @break_at(periods, at) is none { @run_start(periods, at - 1) } else { at }
 }
 
+// The step says of `periods[at]` what the records do.
 spec fn Panel.is_step(self, periods: [P], at: Int, step: Step<P>) -> Bool {
   0 <= at < periods.size
     and step.period == periods[at]
     and step.start == @run_start(periods, at)
     and step.level == @exact_level(periods, at)
-    and @break_at(periods, at) == if step.link is :broken(reason) { some(reason) } else { none }
+    and step.is_at_zero() == (step.level.top == 0)
+    and match step.link {
+      :start => at == 0
+      :broken(reason) => @break_at(periods, at) == reason
+      :linked(before, after) => at >= 1
+        and @break_at(periods, at) is none
+        and before == @subtotal(periods[at - 1], periods[at - 1], periods[at], :continuing)
+        and after == @subtotal(periods[at], periods[at - 1], periods[at], :continuing)
+    }
 }
 
 // The position that `periods[at]` is measured against. It's `chosen` unless a break is in between.

@@ -1,7 +1,7 @@
-// Measures an index against a period that the caller chooses. A run is the periods from the first,
-// or from a break, up to the next break. Only the chosen period's run can be measured against it.
+// Measures an index against a period that the caller chooses. Only the chosen period's run, from
+// one break up to the next, can be measured against it.
 
-import ./index { Break, Chain, Fraction, IndexOverflow, base_level }
+import ./index { Break, Chain, Fraction, IndexOverflow, Link, Step }
 import ./period { Period }
 
 // Why a period can't be the base.
@@ -22,35 +22,6 @@ pub type RebasedReading = level(F64) | broken(Break, F64?)
 
 // One period of a rebased index. Two levels can be compared only if they have the same base.
 pub data RebasedPoint<P: Period> { period: P, base: P, reading: RebasedReading }
-
-// How a period follows the one before. A link has the comparable totals, before and after.
-internal type Link = start | linked(Int, Int) | broken(Break)
-
-// One period of an index that has no base yet. `start` is the position where its run begins.
-internal data Step<P: Period> {
-  period: P,
-  start: Int,
-  link: Link,
-
-  // The exact level against the start of the run, which only proofs see.
-  level: ProofOnly<Fraction>,
-}
-
-internal fn Step.begin_run(period: P, at: Int, link: Link) -> Step<P> {
-  Step { period, start: at, link, level: proof_only(Fraction { top: 100, bottom: 1 }) }
-}
-
-// The step after this one, in the same run.
-internal fn Step.link_to(self, period: P, before: Int, after: Int) -> Step<P> {
-  Step {
-    period,
-    start: @start,
-    link: :linked(before, after),
-    level: proof_only(@level.times(after, before)),
-  }
-}
-
-internal fn Step.is_at_zero(self) -> Bool { @link is :linked(_, 0) }
 
 // Whether the step at this position is the only one in its run.
 internal fn stands_alone<P: Period>(steps: [Step<P>], at: Int) -> Bool {
@@ -107,7 +78,7 @@ fn levels_onward<P: Period>(steps: [Step<P>], from: Int, to: Int) -> List<F64> f
     }
   }
 
-  var levels = List<F64>(), chain = Chain.new(steps[from].period)
+  var levels = List<F64>(), chain = Chain.new()
   for at in from..to {
     invariant levels.size == at - from
     invariant every done in from..at {
@@ -118,16 +89,14 @@ fn levels_onward<P: Period>(steps: [Step<P>], from: Int, to: Int) -> List<F64> f
       chain.level.is_same_as(exact_against(steps, max(from, steps[at - 1].start), at - 1))
     }
 
-    if at > from and steps[at].link is :linked(before, after) {
+    link: Link = if at == from { :start } else { steps[at].link }
+    proof if link is :linked(before, after) {
       spec base = max(from, steps[at].start)
-      proof link_forward(chain.level, steps[at - 1].level, steps[base].level, before, after)
-      chain.link(before, after)
-      proof rounds_alike(chain.level, exact_against(steps, base, at))
-      levels.push(chain.rounded())
-    } else {
-      chain = Chain.new(steps[at].period)
-      levels.push(F64(base_level))
+      link_forward(chain.level, steps[at - 1].level, steps[base].level, before, after)
+      rounds_alike(chain.level.times(after, before), exact_against(steps, base, at))
     }
+
+    levels.push(chain.advance(link))
   }
 
   levels
@@ -148,7 +117,7 @@ fn levels_before<P: Period>(steps: [Step<P>], chosen: Int) -> List<F64> fails In
     any at in first..chosen { exact_against(steps, chosen, at).rounds_to(none) }
   }
 
-  var levels = List<F64>(), chain = Chain.new(steps[chosen].period)
+  var levels = List<F64>(), chain = Chain.new()
   for at in reverse steps[chosen].start..chosen {
     invariant levels.size == chosen - at
     invariant every done in at..chosen {
@@ -160,9 +129,8 @@ fn levels_before<P: Period>(steps: [Step<P>], chosen: Int) -> List<F64> fails In
 
     :linked(before, after) = steps[at + 1].link else panic("a run has no break inside it")
     proof link_backward(chain.level, steps[at].level, steps[chosen].level, before, after)
-    chain.link(before: after, after: before)
-    proof rounds_alike(chain.level, exact_against(steps, chosen, at))
-    levels.push(chain.rounded())
+    proof rounds_alike(chain.level.times(before, after), exact_against(steps, chosen, at))
+    levels.push(chain.advance(:linked(after, before)))
   }
 
   levels.reversed()
