@@ -1,7 +1,12 @@
 // Separates real change from changing membership in period-by-period records. It compares only the
 // members that are present on both sides, and chains those comparisons into an index.
+//
+// This file has what a caller can do, and each call's claims say what a caller can rely on. The
+// workings, and the terms that the claims use, are in the parts in panel/.
 
 pub module
+
+part panel/sitting_out, panel/comparing, panel/chaining, panel/rebasing
 
 import ./absences
 import ./comparison { Entry }
@@ -235,58 +240,16 @@ pub fn Panel.total(self, period: P) -> Int {
   members.values().sum()
 }
 
-// Where a member stands between two periods, or none if it's in neither.
-pub fn Panel.standing(self, member: M, from: P, to: P) -> Standing? {
-  spec was_present = @amount(member, from) is not none
-  spec is_present = @amount(member, to) is not none
+// The periods from the earliest record to the latest, in order. A run of periods that have no
+// records is listed once, as the first of them.
+pub fn Panel.periods(self) -> List<P> {
+  claim is_timeline(result, @recorded_periods())
 
-  claim (result == :arrival) == (is_present and not was_present)
-  claim (result == :departure) == (was_present and not is_present)
-  claim (result == :continuing or result == :excluded) == (was_present and is_present)
-  claim (result == :continuing)
-    == (was_present and is_present and not @sits_out(member, from) and not @sits_out(member, to))
-
-  match (@amount(member, from) is not none, @amount(member, to) is not none) {
-    (false, false) => none
-    (false, true) => :arrival
-    (true, false) => :departure
-    (true, true) => if @reason_to_sit_out(member, from.number(), to.number()) is none {
-      :continuing
-    } else {
-      :excluded
-    }
-  }
+  period.timeline(@amounts.keys())
 }
 
-// Why a member is an exclusion between two periods, or none if it isn't one.
-pub fn Panel.reason(self, member: M, from: P, to: P) -> Reason? {
-  claim never panics
-  claim (result is not none) == (@standing(member, from, to) == :excluded)
-  claim if result is some(given) {
-    (@applies(given, member, from) or @applies(given, member, to)) and every earlier: Reason {
-      if Int(earlier) < Int(given) {
-        not @applies(earlier, member, from) and not @applies(earlier, member, to)
-      }
-    }
-  }
-
-  if @amount(member, from) is none or @amount(member, to) is none { return none }
-  @reason_to_sit_out(member, from.number(), to.number())
-}
-
-// The first reason that a member has to sit out either of the periods that have these numbers.
-fn Panel.reason_to_sit_out(self, member: M, from: Int, to: Int) -> Reason? {
-  if @spans.has_either(member, from, to) { return :set_aside }
-  if not @has_waited(member, min(from, to)) { return :newcomer }
-  if @returning.has_either(member, from, to) { return :returning }
-  if @leaving.has_either(member, from, to) { :leaving } else { none }
-}
-
-// Whether a member's wait is over by the period that has this number.
-fn Panel.has_waited(self, member: M, number: Int) -> Bool {
-  first = @first_seen.get(member) else return false
-  first == @start or i128(number) - first >= @wait
-}
+// The periods that have at least one record.
+pub spec fn Panel.recorded_periods(self) -> [P] { @amounts.keys() }
 
 // Splits the change between any two periods, such as a month and the same month a year later. A
 // period with no records has no members. A member is comparable only if it sits out neither period.
@@ -336,6 +299,60 @@ pub fn Panel.compare(self, from: P, to: P) -> Comparison<M, P> {
   }
 }
 
+// Compares each of `periods()` with the one before it.
+pub fn Panel.changes(self) -> List<Comparison<M, P>> {
+  claim never panics
+  claim every split in result { split.is_within_limit() }
+  claim result.size == max(@periods().size - 1, 0)
+  claim every at, split in result {
+    identical(split, @compare(@periods()[at], @periods()[at + 1]))
+  }
+
+  periods = @periods()
+  var changes = List<Comparison<M, P>>()
+  for at in 1..periods.size { changes.push(@compare(periods[at - 1], periods[at])) }
+  changes
+}
+
+// Where a member stands between two periods, or none if it's in neither.
+pub fn Panel.standing(self, member: M, from: P, to: P) -> Standing? {
+  spec was_present = @amount(member, from) is not none
+  spec is_present = @amount(member, to) is not none
+
+  claim (result == :arrival) == (is_present and not was_present)
+  claim (result == :departure) == (was_present and not is_present)
+  claim (result == :continuing or result == :excluded) == (was_present and is_present)
+  claim (result == :continuing)
+    == (was_present and is_present and not @sits_out(member, from) and not @sits_out(member, to))
+
+  match (@amount(member, from) is not none, @amount(member, to) is not none) {
+    (false, false) => none
+    (false, true) => :arrival
+    (true, false) => :departure
+    (true, true) => if @reason_to_sit_out(member, from.number(), to.number()) is none {
+      :continuing
+    } else {
+      :excluded
+    }
+  }
+}
+
+// Why a member is an exclusion between two periods, or none if it isn't one.
+pub fn Panel.reason(self, member: M, from: P, to: P) -> Reason? {
+  claim never panics
+  claim (result is not none) == (@standing(member, from, to) == :excluded)
+  claim if result is some(given) {
+    (@applies(given, member, from) or @applies(given, member, to)) and every earlier: Reason {
+      if Int(earlier) < Int(given) {
+        not @applies(earlier, member, from) and not @applies(earlier, member, to)
+      }
+    }
+  }
+
+  if @amount(member, from) is none or @amount(member, to) is none { return none }
+  @reason_to_sit_out(member, from.number(), to.number())
+}
+
 // Splits `compare(from, to).exclusions` by reason. The members keep their order.
 pub fn Panel.explain(self, from: P, to: P) -> Explanation<M> {
   spec exclusions = @compare(from, to).exclusions
@@ -374,118 +391,6 @@ pub fn Panel.explain(self, from: P, to: P) -> Explanation<M> {
     returning: @gather_excluded(before, after, from, to, :returning),
     leaving: @gather_excluded(before, after, from, to, :leaving),
   }
-}
-
-// One reason's part, from the entries of the two periods.
-fn Panel.gather_excluded(
-  self,
-  before: [Entry<M>],
-  after: [Entry<M>],
-  from: P,
-  to: P,
-  reason: Reason,
-) -> Part<M> {
-  proved require identical(before, @entries(from, from, to))
-    and identical(after, @entries(to, from, to))
-  claim never panics
-  claim result.is_within_limit() and result.lists_each_once()
-  claim every member: M {
-    result.members.has(member) == (@reason(member, from, to) == reason)
-  }
-
-  claim result.before == @excluded_for(from, from, to, reason)
-    and result.after == @excluded_for(to, from, to, reason)
-
-  comparison.gather(
-    @with_reason(before, from, from, to, reason),
-    @with_reason(after, to, from, to, reason),
-    :excluded,
-  )
-}
-
-// Those of the entries of the period `side` that are excluded for this reason.
-fn Panel.with_reason(
-  self,
-  entries: [Entry<M>],
-  side: P,
-  from: P,
-  to: P,
-  reason: Reason,
-) -> List<Entry<M>> {
-  proved require (side == from or side == to) and identical(entries, @entries(side, from, to))
-  claim comparison.has_each_member_once(result)
-  claim comparison.volume_of(result) <= max_volume
-  claim comparison.sum_of(result, :excluded) == @excluded_for(side, from, to, reason)
-  claim every member: M {
-    (@reason(member, from, to) == reason)
-      == any entry in result { entry.member == member and entry.standing == :excluded }
-  }
-
-  entries.filter(
-    entry => entry.standing == :excluded
-      and @reason_to_sit_out(entry.member, from.number(), to.number()) == reason
-  )
-}
-
-// The members of the period `side`, which is `from` or `to`, and where each stands between the two.
-fn Panel.entries(self, side: P, from: P, to: P) -> List<Entry<M>> {
-  proved require side == from or side == to
-  claim result.sum(entry => entry.amount) == @total(side)
-  claim comparison.has_each_member_once(result)
-  claim comparison.volume_of(result) <= max_volume
-  claim every entry in result {
-    @amount(entry.member, side) == entry.amount
-      and @standing(entry.member, from, to) == entry.standing
-  }
-
-  claim every member: M {
-    if @amount(member, side) is not none {
-      any entry in result { entry.member == member }
-    }
-  }
-
-  claim every standing: Standing {
-    comparison.sum_of(result, standing) == @subtotal(side, from, to, standing)
-  }
-
-  members = @amounts.get(side) else return []
-  entries = members.entry_list().map(entry => Entry {
-    member: entry.key,
-    amount: entry.value,
-    standing: @standing(entry.key, from, to) else panic("it's in one of the two"),
-  })
-
-  // These keep the periods out of the sums. Without them, a caller's release that proves this again
-  // for dates gets lost in the calendar's arithmetic.
-  proof {
-    prove volume_of(members) <= max_volume
-    comparison.entries_keep_the_sums(entries, members)
-  }
-
-  entries
-}
-
-// The periods from the earliest record to the latest, in order. A run of periods that have no
-// records is listed once, as the first of them.
-pub fn Panel.periods(self) -> List<P> {
-  claim is_timeline(result, @recorded_periods())
-
-  period.timeline(@amounts.keys())
-}
-
-// Compares each of `periods()` with the one before it.
-pub fn Panel.changes(self) -> List<Comparison<M, P>> {
-  claim never panics
-  claim every split in result { split.is_within_limit() }
-  claim result.size == max(@periods().size - 1, 0)
-  claim every at, split in result {
-    identical(split, @compare(@periods()[at], @periods()[at + 1]))
-  }
-
-  periods = @periods()
-  var changes = List<Comparison<M, P>>()
-  for at in 1..periods.size { changes.push(@compare(periods[at - 1], periods[at])) }
-  changes
 }
 
 // Chains the continuing members' changes into an index, with a point for each of `periods()`.
@@ -637,227 +542,4 @@ pub fn Panel.rebased_index(self, base: P) -> List<RebasedPoint<P>>
   }
 
   points
-}
-
-// The step for `periods[at]`, given the one before it.
-fn Panel.step_after(self, earlier: Step<P>, periods: [P], at: Int) -> Step<P> {
-  proved require 1 <= at < periods.size and @is_step(periods, at - 1, earlier)
-  claim never panics
-  claim @is_step(periods, at, result)
-  claim (result.link is :broken(:no_comparable_members))
-    == @compare(periods[at - 1], periods[at]).continuing.members.is_empty()
-
-  (from, to) = (periods[at - 1], periods[at])
-  comparable = @compare(from, to).continuing
-  prove if not comparable.members.is_empty() {
-    @standing(comparable.members[0], from, to) == :continuing
-  }
-
-  // The part is empty just when nobody is comparable, so the claims and the step agree on where the
-  // index breaks.
-  prove @break_between(from, to, earlier.level)
-    == earlier.level.break_for(comparable.members.is_empty(), comparable.before, comparable.after)
-  earlier.next(to, at, comparable)
-}
-
-// All of the steps, which a chosen base needs before it can give any level. `index()` takes them
-// one at a time instead, so that it can stop at the first level that's too large.
-fn Panel.steps(self, periods: [P]) -> List<Step<P>> {
-  claim never panics
-  claim result.size == periods.size and rebase.are_chained(result)
-  claim every at, step in result { @is_step(periods, at, step) }
-
-  first = periods.first() else return []
-  var steps: List<Step<P>> = [Step.begin_run(first, 0, :start)]
-  for at in 1..periods.size {
-    invariant steps.size == at and rebase.are_chained(steps)
-    invariant every done, step in steps { @is_step(periods, done, step) }
-
-    steps.push(@step_after(steps[at - 1], periods, at))
-  }
-
-  steps
-}
-
-// The periods that have at least one record.
-pub spec fn Panel.recorded_periods(self) -> [P] { @amounts.keys() }
-
-// What a member records in this period isn't compared with any other.
-pub spec fn Panel.sits_out(self, member: M, period: P) -> Bool {
-  @applies(:set_aside, member, period)
-    or @applies(:newcomer, member, period)
-    or @applies(:returning, member, period)
-    or @applies(:leaving, member, period)
-}
-
-// Whether a member has this reason to sit out a period, whatever others it has.
-pub spec fn Panel.applies(self, reason: Reason, member: M, period: P) -> Bool {
-  match reason {
-    :set_aside => @spans.has(member, period.number())
-    :newcomer => not @has_waited(member, period.number())
-    :returning => @returning.has(member, period.number())
-    :leaving => @leaving.has(member, period.number())
-  }
-}
-
-// The member has at least one record.
-pub spec fn Panel.knows(self, member: M) -> Bool { @first_seen.has(member) }
-
-// There's a span at this position, and none before it has a fault.
-spec fn Panel.accepts_before(self, spans: [Span<M, P>], at: Int) -> Bool {
-  0 <= at < spans.size
-    and every given in spans[..at] { not given.is_backward() and @knows(given.member) }
-}
-
-// What the members that are excluded for one reason between `from` and `to` recorded in `side`.
-pub spec fn Panel.excluded_for(self, side: P, from: P, to: P, reason: Reason) -> Int {
-  members = @amounts.get(side) else return 0
-  members.entry_list()
-    .sum(entry => if @reason(entry.key, from, to) == reason { entry.value } else { 0 })
-}
-
-proof fn Panel.reasons_share_the_exclusions(self, side: P, from: P, to: P) {
-  claim @subtotal(side, from, to, :excluded)
-    == @excluded_for(side, from, to, :set_aside)
-      + @excluded_for(side, from, to, :newcomer)
-      + @excluded_for(side, from, to, :returning)
-      + @excluded_for(side, from, to, :leaving)
-}
-
-// What the members that have one standing between `from` and `to` recorded in the period `side`.
-pub spec fn Panel.subtotal(self, side: P, from: P, to: P, standing: Standing) -> Int {
-  members = @amounts.get(side) else return 0
-  members.entry_list()
-    .sum(entry => if @standing(entry.key, from, to) == standing { entry.value } else { 0 })
-}
-
-// A point shows that nobody is comparable just when that's so, and it keeps the base of the point
-// before only if it's linked to it.
-pub spec fn Panel.breaks_rightly(self, earlier: Point<P>, point: Point<P>) -> Bool {
-  (point.reading is :broken(:no_comparable_members))
-      == @compare(earlier.period, point.period).continuing.members.is_empty()
-    and point.base == if point.reading is :linked(_) { earlier.base } else { point.period }
-}
-
-// The index at `periods[at]`, before it's rounded. It's the base level times the comparable
-// members' ratio in each link since the last break.
-spec fn Panel.exact_level(self, periods: [P], at: Int) -> Fraction {
-  claim result.top >= 0 and result.bottom > 0
-
-  if not (1 <= at < periods.size) { return Fraction { top: 100, bottom: 1 } }
-  (from, to) = (periods[at - 1], periods[at])
-  earlier = @exact_level(periods, at - 1)
-  if @break_between(from, to, earlier) is not none { return Fraction { top: 100, bottom: 1 } }
-  earlier.times(@subtotal(to, from, to, :continuing), @subtotal(from, from, to, :continuing))
-}
-
-// Why an index that stands at `level` in the period `from` can't be linked to `to`.
-spec fn Panel.break_between(self, from: P, to: P, level: Fraction) -> Break? {
-  level.break_for(
-    is_empty: every member: M { @standing(member, from, to) != :continuing },
-    before: @subtotal(from, from, to, :continuing),
-    after: @subtotal(to, from, to, :continuing),
-  )
-}
-
-// The reading at `periods[at]` is the reason to break if there's one, or else the level, rounded.
-spec fn Panel.reads_rightly(self, periods: [P], at: Int, reading: Reading) -> Bool {
-  if not (1 <= at < periods.size) { return false }
-  match @break_between(periods[at - 1], periods[at], @exact_level(periods, at - 1)) {
-    some(reason) => reading is :broken(given) and given == reason
-    none => reading is :linked(level) and @exact_level(periods, at).rounds_to(level)
-  }
-}
-
-// Why `index()` breaks at `periods[at]`, if it does.
-spec fn Panel.break_at(self, periods: [P], at: Int) -> Break? {
-  if not (1 <= at < periods.size) { return none }
-  @break_between(periods[at - 1], periods[at], @exact_level(periods, at - 1))
-}
-
-// `index()` links `periods[at]` to the period before it, or to the one after.
-spec fn Panel.is_linked(self, periods: [P], at: Int) -> Bool {
-  (at >= 1 and @break_at(periods, at) is none)
-    or (at + 1 < periods.size and @break_at(periods, at + 1) is none)
-}
-
-// The position of the base that `index()` gives `periods[at]`, which is the latest break, or
-// else 0.
-spec fn Panel.run_start(self, periods: [P], at: Int) -> Int {
-  claim 0 <= result <= max(at, 0)
-
-  if at <= 0 { return 0 }
-  if @break_at(periods, at) is none { @run_start(periods, at - 1) } else { at }
-}
-
-// The step says of `periods[at]` what the records do.
-spec fn Panel.is_step(self, periods: [P], at: Int, step: Step<P>) -> Bool {
-  0 <= at < periods.size
-    and step.period == periods[at]
-    and step.start == @run_start(periods, at)
-    and step.level == @exact_level(periods, at)
-    and step.is_at_zero() == (step.level.top == 0)
-    and match step.link {
-      :start => at == 0
-      :broken(reason) => @break_at(periods, at) == reason
-      :linked(before, after) => at >= 1
-        and @break_at(periods, at) is none
-        and before == @subtotal(periods[at - 1], periods[at - 1], periods[at], :continuing)
-        and after == @subtotal(periods[at], periods[at - 1], periods[at], :continuing)
-    }
-}
-
-// The position that `periods[at]` is measured against. It's `chosen` unless a break is in between.
-spec fn Panel.base_for(self, periods: [P], chosen: Int, at: Int) -> Int {
-  if @run_start(periods, at) == @run_start(periods, chosen) {
-    chosen
-  } else {
-    @run_start(periods, at)
-  }
-}
-
-// The level at `periods[at]` when `periods[chosen]` is chosen, before it's rounded.
-spec fn Panel.rebased_level(self, periods: [P], chosen: Int, at: Int) -> Fraction {
-  @exact_level(periods, at).against(@exact_level(periods, @base_for(periods, chosen, at)))
-}
-
-// The point breaks just as that of `index()` does, and has a level unless it's a break outside the
-// chosen period's run. That's 100 in a base period, and otherwise the rebased level, rounded.
-spec fn Panel.is_rebased_rightly(
-  self,
-  periods: [P],
-  chosen: Int,
-  at: Int,
-  point: RebasedPoint<P>,
-) -> Bool {
-  base = @base_for(periods, chosen, at)
-  (reason, given): (Break?, F64?) = match point.reading {
-    :level(level) => (none, some(level))
-    :broken(why, level) => (some(why), level)
-  }
-
-  0 <= base < periods.size
-    and point.base == periods[base]
-    and reason == @break_at(periods, at)
-    and match given {
-      none => base != chosen
-      some(level) => (reason is none or base == chosen)
-        and if at == base {
-          level == 100.0
-        } else {
-          @rebased_level(periods, chosen, at).rounds_to(level)
-        }
-    }
-}
-
-// Whichever period is chosen, a link multiplies the exact level by the comparable members' ratio.
-pub proof fn Panel.growth_ignores_the_base(self, periods: [P], chosen: Int, at: Int) {
-  require 1 <= at < periods.size and @break_at(periods, at) is none
-
-  spec before = @subtotal(periods[at - 1], periods[at - 1], periods[at], :continuing)
-  spec after = @subtotal(periods[at], periods[at - 1], periods[at], :continuing)
-
-  claim @base_for(periods, chosen, at) == @base_for(periods, chosen, at - 1)
-  claim @rebased_level(periods, chosen, at)
-    == @rebased_level(periods, chosen, at - 1).times(after, before)
 }
