@@ -279,12 +279,12 @@ pub fn Panel.compare(self, from: P, to: P) -> Comparison<M, P> {
   }
 
   claim every standing: Standing {
-    result.part(standing).before == @subtotal(from, from, to, standing)
-      and result.part(standing).after == @subtotal(to, from, to, standing)
+    result.part(standing).before == @subtotal(side: from, from, to, standing)
+      and result.part(standing).after == @subtotal(side: to, from, to, standing)
   }
 
-  before = @entries(from, from, to)
-  after = @entries(to, from, to)
+  before = @entries(:before, from, to)
+  after = @entries(:after, from, to)
   proof comparison.standings_share_the_sum(before)
   proof comparison.standings_share_the_sum(after)
   Comparison {
@@ -377,14 +377,14 @@ pub fn Panel.explain(self, from: P, to: P) -> Explanation<M> {
 
   claim every reason: Reason { result.part(reason).lists_each_once() }
   claim every reason: Reason {
-    result.part(reason).before == @excluded_for(from, from, to, reason)
-      and result.part(reason).after == @excluded_for(to, from, to, reason)
+    result.part(reason).before == @excluded_for(side: from, from, to, reason)
+      and result.part(reason).after == @excluded_for(side: to, from, to, reason)
   }
 
-  before = @entries(from, from, to)
-  after = @entries(to, from, to)
-  proof @reasons_share_the_exclusions(from, from, to)
-  proof @reasons_share_the_exclusions(to, from, to)
+  before = @entries(:before, from, to)
+  after = @entries(:after, from, to)
+  proof @reasons_share_the_exclusions(:before, from, to)
+  proof @reasons_share_the_exclusions(:after, from, to)
   Explanation {
     set_aside: @gather_excluded(before, after, from, to, :set_aside),
     newcomer: @gather_excluded(before, after, from, to, :newcomer),

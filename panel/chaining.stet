@@ -54,8 +54,8 @@ spec fn Panel.is_step(self, periods: [P], at: Int, step: Step<P>) -> Bool {
       :broken(reason) => @break_at(periods, at) == reason
       :linked(before, after) => at >= 1
         and @break_at(periods, at) is none
-        and before == @subtotal(periods[at - 1], periods[at - 1], periods[at], :continuing)
-        and after == @subtotal(periods[at], periods[at - 1], periods[at], :continuing)
+        and before == @subtotal(side: periods[at - 1], periods[at - 1], periods[at], :continuing)
+        and after == @subtotal(side: periods[at], periods[at - 1], periods[at], :continuing)
     }
 }
 
@@ -68,15 +68,18 @@ spec fn Panel.exact_level(self, periods: [P], at: Int) -> Fraction {
   (from, to) = (periods[at - 1], periods[at])
   earlier = @exact_level(periods, at - 1)
   if @break_between(from, to, earlier) is not none { return Fraction { top: 100, bottom: 1 } }
-  earlier.times(@subtotal(to, from, to, :continuing), @subtotal(from, from, to, :continuing))
+  earlier.times(
+    @subtotal(side: to, from, to, :continuing),
+    @subtotal(side: from, from, to, :continuing),
+  )
 }
 
 // Why an index that stands at `level` in the period `from` can't be linked to `to`.
 spec fn Panel.break_between(self, from: P, to: P, level: Fraction) -> Break? {
   level.break_for(
     is_empty: every member: M { @standing(member, from, to) != :continuing },
-    before: @subtotal(from, from, to, :continuing),
-    after: @subtotal(to, from, to, :continuing),
+    before: @subtotal(side: from, from, to, :continuing),
+    after: @subtotal(side: to, from, to, :continuing),
   )
 }
 

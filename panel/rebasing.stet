@@ -55,8 +55,8 @@ spec fn Panel.is_rebased_rightly(
 pub proof fn Panel.growth_ignores_the_base(self, periods: [P], chosen: Int, at: Int) {
   require 1 <= at < periods.size and @break_at(periods, at) is none
 
-  spec before = @subtotal(periods[at - 1], periods[at - 1], periods[at], :continuing)
-  spec after = @subtotal(periods[at], periods[at - 1], periods[at], :continuing)
+  spec before = @subtotal(side: periods[at - 1], periods[at - 1], periods[at], :continuing)
+  spec after = @subtotal(side: periods[at], periods[at - 1], periods[at], :continuing)
 
   claim @base_for(periods, chosen, at) == @base_for(periods, chosen, at - 1)
   claim @rebased_level(periods, chosen, at)
