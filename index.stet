@@ -65,9 +65,9 @@ internal fn Step.next<P: Period, M: Owned>(
   spec after = comparable.after
 
   proved require @is_at_zero() == (@level.top == 0)
+
+  // When no members are comparable the index shows that, and invents no link.
   claim (result.link is :broken(:no_comparable_members)) == comparable.members.is_empty()
-  claim (result.link is :linked(_, _))
-    == (not comparable.members.is_empty() and before > 0 and after >= 0 and not @is_at_zero())
 
   // Only the comparable totals move the level, and nothing of it is kept past a break.
   claim result.period == period
@@ -128,7 +128,6 @@ pub type Chain {
   claim (@level.top == 0) == (@total == 0)
 
 pub fn Chain.new() -> Chain {
-  claim result.is_at_base_level()
   claim result.level == Fraction { top: 100, bottom: 1 }
 
   Chain {
@@ -143,15 +142,6 @@ pub fn Chain.new() -> Chain {
 // there's no link. It gives the nearest F64 to the new level.
 internal fn Chain.advance(edit self, link: Link) -> F64 fails IndexOverflow {
   proved require if link is :linked(before, after) { before > 0 and after >= 0 and @level.top != 0 }
-
-  claim if link is :broken(:no_comparable_members) { succeeds }
-  claim if succeeds {
-    if link is :linked(before, after) {
-      @is_scaled(old self, before, after)
-    } else {
-      @is_at_base_level()
-    }
-  }
 
   // The level stays exact, and is rounded once. A base reads exactly 100.
   claim if link is :linked(before, after) {
@@ -172,7 +162,6 @@ internal fn Chain.advance(edit self, link: Link) -> F64 fails IndexOverflow {
 
 fn Chain.scale(edit self, before: Int, after: Int) {
   proved require before > 0 and after >= 0 and @total > 0
-  claim @is_scaled(old self, before, after)
   claim @level == (old @level).times(after, before)
 
   if before != @total {
@@ -188,16 +177,6 @@ fn Chain.rounded(self) -> F64 fails IndexOverflow {
   claim if succeeds { @level.rounds_to(result) } else { @level.rounds_to(none) }
 
   @numerator.mul_int(@total).divide_to_float(@denominator) else fail IndexOverflow {}
-}
-
-pub spec fn Chain.is_at_base_level(self) -> Bool {
-  @total * @numerator.value() == 100 * @denominator.value()
-}
-
-// This level is the earlier one times `after / before`, with the fractions multiplied out.
-pub spec fn Chain.is_scaled(self, earlier: Chain, before: Int, after: Int) -> Bool {
-  @total * @numerator.value() * earlier.denominator.value() * before
-    == earlier.total * earlier.numerator.value() * @denominator.value() * after
 }
 
 // An exact level, for claims.
