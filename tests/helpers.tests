@@ -49,3 +49,12 @@ pub fn readings<P: Period>(panel: Panel<Text, P>) -> List<Reading> {
 }
 
 pub const nobody = Reading.broken(:no_comparable_members)
+
+// Each link is a member of its own, which takes over from the last and goes from the first amount
+// to the second.
+pub fn relay(links: [(Int, Int)]) -> Grid {
+  List.filled_by(
+    links.size,
+    at => List.filled<Int?>(at, none) + [some(links[at].0), some(links[at].1)],
+  )
+}

@@ -1,39 +1,19 @@
 // The index against a period that the caller chooses.
 
-import like_for_like { BaseProblem, IndexOverflow, Panel, RebasedReading, Record, Span }
+import like_for_like { BaseProblem, IndexOverflow, Panel, RebasedReading, Record }
 import time
-
-// Each row is a member, and has its amount for each period from 1 on.
-fn panel_of(rows: [List<Int?>]) -> Panel<Int, Int> {
-  var records = List<Record<Int, Int>>()
-  for member, row in rows {
-    for before, cell in row {
-      if cell is some(amount) { records.push(Record { member, period: before + 1, amount }) }
-    }
-  }
-
-  Panel.new(records, wait: 0)
-}
+import ./helpers { Grid, panel_of, relay }
 
 // The levels of an index that has no break. Each has to give the chosen period as its base.
-fn levels(panel: Panel<Int, Int>, base: Int) -> List<F64> {
+fn levels(panel: Panel<Text, Int>, base: Int) -> List<F64> {
   points = panel.rebased_index(base)
   expect points.map(point => point.period) == panel.periods()
   expect points.all(point => point.base == base)
   points.map(point => if point.reading is :level(level) { level } else { panic("it has a break") })
 }
 
-// Each period's base and reading.
-fn readings(rows: [List<Int?>], base: Int) -> List<(Int, RebasedReading)> {
-  panel_of(rows).rebased_index(base).map(point => (point.base, point.reading))
-}
-
-// Each link is a member of its own, which goes from the first amount to the second.
-fn relay(links: [(Int, Int)]) -> List<List<Int?>> {
-  List.filled_by(
-    links.size,
-    at => List.filled<Int?>(at, none) + [some(links[at].0), some(links[at].1)],
-  )
+fn bases_and_readings(panel: Panel<Text, Int>, base: Int) -> List<(Int, RebasedReading)> {
+  panel.rebased_index(base).map(point => (point.base, point.reading))
 }
 
 const huge = 1_000_000_000_000_000_000
@@ -53,8 +33,7 @@ test "no answer affects another" {
 }
 
 test "a member can be set aside in the chosen period" {
-  var panel = panel_of([[100, 125, 200, 200], [200, 80, 200, 300]])
-  panel.set_aside([Span { member: 1, first: 2, last: 2 }])
+  panel = panel_of([[100, 125, 200, 200], [200, 80, 200, 300]], [("B", 2, 2)])
   expect levels(panel, 2) == [80.0, 100.0, 160.0, 200.0]
 }
 
@@ -76,10 +55,10 @@ test "a period in which the index stands at zero is refused" {
 }
 
 test "a period that's linked to no other is refused if its total is zero or less" {
-  expect readings([[100, 50, 0, 0, 30]], each(3, 4)) fails :index_at_zero
-  expect readings([[100, -50, 70]], 2) fails :index_at_zero
-  expect readings([[0, 5]], 1) fails :index_at_zero
-  expect readings([[each(0, -1)]], 1) fails :index_at_zero
+  expect bases_and_readings(panel_of([[100, 50, 0, 0, 30]]), each(3, 4)) fails :index_at_zero
+  expect bases_and_readings(panel_of([[100, -50, 70]]), 2) fails :index_at_zero
+  expect bases_and_readings(panel_of([[0, 5]]), 1) fails :index_at_zero
+  expect bases_and_readings(panel_of([[each(0, -1)]]), 1) fails :index_at_zero
 }
 
 test "the index with no period chosen still starts in a period whose total is zero" {
@@ -88,15 +67,17 @@ test "the index with no period chosen still starts in a period whose total is ze
 }
 
 test "a period that's linked to no other reads 100 if its total is positive" {
-  expect readings([[100, 50, 0, 0, 30]], 5)[4] == (5, :broken(:growth_from_zero, 100.0))
+  expect bases_and_readings(panel_of([[100, 50, 0, 0, 30]]), 5)[4]
+    == (5, :broken(:growth_from_zero, 100.0))
 
   // It's the total of all its members that counts, and not just of the comparable ones.
-  expect readings([[100, -50, 70], [none, 51]], 2)[1] == (2, :broken(:negative_total, 100.0))
+  expect bases_and_readings(panel_of([[100, -50, 70], [none, 51]]), 2)[1]
+    == (2, :broken(:negative_total, 100.0))
 }
 
 test "a period that's linked on either side can be chosen, whatever its total" {
   expect levels(panel_of([[100, 125], [none, -500]]), 2) == [80.0, 100.0]
-  expect readings([[100], [none, 40, 50], [none, -90]], 2)
+  expect bases_and_readings(panel_of([[100], [none, 40, 50], [none, -90]]), 2)
     == [(1, :level(100.0)), (2, :broken(:no_comparable_members, 100.0)), (2, :level(125.0))]
 }
 
@@ -130,16 +111,15 @@ test "a fault of the chosen period comes before an overflow" {
   panel = panel_of(relay(List.filled(18, (1, huge)) + [(1, 0)]))
   expect panel.rebased_index(20) fails :index_at_zero
   expect panel.rebased_index(21) fails :no_records
-  expect readings(relay(List.filled(18, (1, huge)) + [(1, -1)]), 20) fails :index_at_zero
+  expect bases_and_readings(
+    panel_of(relay(List.filled(18, (1, huge)) + [(1, -1)])),
+    20,
+  ) fails :index_at_zero
 }
 
 test "no level reaches across a break, on either side of the chosen period" {
-  rows: List<List<Int?>> = [
-    [10, 20],
-    [none, none, 40, 50, 75],
-    [none, none, none, none, none, 8, 6],
-  ]
-  expect readings(rows, 4) == [
+  rows: Grid = [[10, 20], [none, none, 40, 50, 75], [none, none, none, none, none, 8, 6]]
+  expect bases_and_readings(panel_of(rows), 4) == [
     (1, :level(100.0)),
     (1, :level(200.0)),
     (4, :broken(:no_comparable_members, 80.0)),
@@ -151,7 +131,7 @@ test "no level reaches across a break, on either side of the chosen period" {
 }
 
 test "a break that's chosen reads 100, and is still a break" {
-  expect readings([[10, none, 20, 30]], 3) == [
+  expect bases_and_readings(panel_of([[10, none, 20, 30]]), 3) == [
     (1, :level(100.0)),
     (2, :broken(:no_comparable_members, none)),
     (3, :broken(:no_comparable_members, 100.0)),
@@ -160,9 +140,9 @@ test "a break that's chosen reads 100, and is still a break" {
 }
 
 test "the other kinds of break stop a level too" {
-  expect readings([[4, 5, -5]], 2)
+  expect bases_and_readings(panel_of([[4, 5, -5]]), 2)
     == [(2, :level(80.0)), (2, :level(100.0)), (3, :broken(:negative_total, none))]
-  expect readings([[8, 0, 4, 5]], 4) == [
+  expect bases_and_readings(panel_of([[8, 0, 4, 5]]), 4) == [
     (1, :level(100.0)),
     (1, :level(0.0)),
     (4, :broken(:growth_from_zero, 80.0)),
@@ -172,15 +152,17 @@ test "the other kinds of break stop a level too" {
 
 test "a fall to zero that's a break doesn't leave the index at zero" {
   rows = relay([(8, 0), (5, 0), (4, 5)])
-  expect readings(rows, 2) fails :index_at_zero
-  expect readings(rows, 3)[2..] == [(3, :broken(:index_at_zero, 100.0)), (3, :level(125.0))]
-  expect readings(rows, 4)[2..] == [(4, :broken(:index_at_zero, 80.0)), (4, :level(100.0))]
+  expect bases_and_readings(panel_of(rows), 2) fails :index_at_zero
+  expect bases_and_readings(panel_of(rows), 3)[2..]
+    == [(3, :broken(:index_at_zero, 100.0)), (3, :level(125.0))]
+  expect bases_and_readings(panel_of(rows), 4)[2..]
+    == [(4, :broken(:index_at_zero, 80.0)), (4, :level(100.0))]
 }
 
 test "a level beyond a break is too large or not against its own base" {
   rows = relay(List.filled(18, (1, huge)) + [(-1, 1)])
-  expect readings(rows, 20) fails IndexOverflow {}
-  expect readings(rows, 10)[19] == (20, :broken(:negative_total, none))
+  expect bases_and_readings(panel_of(rows), 20) fails IndexOverflow {}
+  expect bases_and_readings(panel_of(rows), 10)[19] == (20, :broken(:negative_total, none))
 }
 
 test "a month can be chosen" {

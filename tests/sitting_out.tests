@@ -2,40 +2,11 @@
 
 import like_for_like { Panel, Part, Reading, Reason, Record, Span, SpanProblem }
 import time
-
-const nobody = Reading.broken(:no_comparable_members)
-
-// The rows are the members A, B, C and so on, and have their amounts for each period from 1 on.
-fn records_of(rows: [List<Int?>]) -> List<Record<Text, Int>> {
-  var records = List<Record<Text, Int>>()
-  for at, row in rows {
-    for before, cell in row {
-      if cell is some(amount) {
-        records.push(Record { member: "ABCDE"[at..at + 1], period: before + 1, amount })
-      }
-    }
-  }
-
-  records
-}
-
-fn panel_of(
-  rows: [List<Int?>],
-  spans: [(Str, Int, Int?)] = [],
-  wait: Size = 0,
-  returning: Size = 0,
-  leaving: Size = 0,
-) -> Panel<Text, Int> {
-  var panel = Panel.new(records_of(rows), wait, returning, leaving)
-  panel.set_aside(spans.map(((member, first, last)) => Span<Text, Int> { member, first, last }))
-  panel
-}
+import ./helpers { Grid, nobody, panel_of, readings, records_of }
 
 fn part(members: List<Text>, before: Int, after: Int) -> Part<Text> {
   Part { members, before, after }
 }
-
-fn readings(panel: Panel<Text, Int>) -> List<Reading> { panel.index().map(point => point.reading) }
 
 test "a refit stays in the totals, and out of the growth and the index" {
   panel = panel_of([[100, 110, 121, 121], [200, 80, 200, 200]], [("B", 2, 2)])
@@ -120,7 +91,7 @@ test "a span of months runs over the turn of the year" {
 }
 
 test "a shop's closing month is left out" {
-  rows: List<List<Int?>> = [[100, 100, 100, 100], [100, 100, 50, none]]
+  rows: Grid = [[100, 100, 100, 100], [100, 100, 50, none]]
   panel = panel_of(rows, leaving: 1)
   expect panel.compare(2, 3).exclusions == part(["B"], 100, 50)
   expect panel.reason("B", 2, 3) == :leaving and panel.reason("B", 3, 4) is none
@@ -236,14 +207,14 @@ const steady: List<Int?> = [100, 100, 100, 100]
 const flat: List<Reading> = [:start, :linked(100.0), :linked(100.0), :linked(100.0)]
 
 test "a refund after a shop has closed lets its last part-month count, unless it's set aside" {
-  rows: List<List<Int?>> = [steady, [100, 40, -5]]
+  rows: Grid = [steady, [100, 40, -5]]
   expect readings(panel_of(rows, leaving: 1))
     == [:start, :linked(70.0), :linked(70.0), :linked(70.0)]
   expect readings(panel_of(rows, [("B", 2, none)], leaving: 1)) == flat
 }
 
 test "a deposit before a shop opens lets its first part-month count, unless it's set aside" {
-  rows: List<List<Int?>> = [steady, [none, 1, 40, 100]]
+  rows: Grid = [steady, [none, 1, 40, 100]]
   expect readings(panel_of(rows, wait: 1))[3] is :linked(level) and level.to_fixed(1) == "142.9"
   expect readings(panel_of(rows, [("B", 2, 3)], wait: 1)) == flat
 }
