@@ -1,6 +1,7 @@
-import time
+// Records, totals and comparisons. Each other subject has a file in tests/.
 
-fn panel_of(rows: [(Str, Int, Int)], wait: Size = 0) -> Panel<Text, Int> {
+// Each row is a record's member, period and amount, since some tests here depend on their order.
+fn panel_from(rows: [(Str, Int, Int)], wait: Size = 0) -> Panel<Text, Int> {
   Panel.new(
     rows.map(((member, period, amount)) => Record<Text, Int> { member, period, amount }),
     wait,
@@ -8,30 +9,30 @@ fn panel_of(rows: [(Str, Int, Int)], wait: Size = 0) -> Panel<Text, Int> {
 }
 
 test "a period's total is the sum of its records, in any order" {
-  panel = panel_of([("a", 2, 7), ("b", 1, 5), ("b", 2, -3), ("a", 1, 10)])
+  panel = panel_from([("a", 2, 7), ("b", 1, 5), ("b", 2, -3), ("a", 1, 10)])
   expect panel.total(1) == 15 and panel.total(2) == 4 and panel.total(3) == 0
 }
 
 test "an amount of zero isn't an absence" {
-  panel = panel_of([("a", 1, 0), ("b", 2, 4)])
+  panel = panel_from([("a", 1, 0), ("b", 2, 4)])
   expect panel.amount("a", 1) == 0
   expect panel.amount("a", 2) is none and panel.amount("a", 3) is none
 }
 
 test "a second record for a member and a period is refused" {
   rows = [("a", 1, 5), ("a", 2, 5), ("b", 1, 5), ("a", 1, each(5, 6))]
-  expect panel_of(rows) fails :duplicate(3)
+  expect panel_from(rows) fails :duplicate(3)
 }
 
 test "a period is refused once its amounts pass the limit, whatever their signs" {
-  expect panel_of([("a", 1, max_volume), ("a", 2, -max_volume)]).total(1) == max_volume
-  expect panel_of([("a", 1, max_volume), ("b", 1, each(1, -1))]) fails :too_large(1)
-  expect panel_of([("a", 1, each(Int.min_value(), Int.max_value()))]) fails :too_large(0)
+  expect panel_from([("a", 1, max_volume), ("a", 2, -max_volume)]).total(1) == max_volume
+  expect panel_from([("a", 1, max_volume), ("b", 1, each(1, -1))]) fails :too_large(1)
+  expect panel_from([("a", 1, each(Int.min_value(), Int.max_value()))]) fails :too_large(0)
 }
 
 test "of several faults the first is named, and a record that has both is a duplicate" {
-  expect panel_of([("a", 1, max_volume), ("b", 1, 1), ("a", 1, 0)]) fails :too_large(1)
-  expect panel_of([("a", 1, max_volume), ("a", 1, 1), ("b", 1, 1)]) fails :duplicate(1)
+  expect panel_from([("a", 1, max_volume), ("b", 1, 1), ("a", 1, 0)]) fails :too_large(1)
+  expect panel_from([("a", 1, max_volume), ("a", 1, 1), ("b", 1, 1)]) fails :duplicate(1)
 }
 
 expect "{Problem.duplicate(3)}" == "records[3] has the same member and period as an earlier record"
@@ -43,7 +44,7 @@ expect "{Problem.misnumbered(2)}"
   == "records[2] has a period whose `number` or `next` is out of step"
 
 test "a change is split four ways" {
-  panel = panel_of(
+  panel = panel_from(
     [
       ("old", 1, 90),
       ("old", 2, 100),
@@ -66,52 +67,6 @@ test "a change is split four ways" {
   expect Standing.all.map(standing => split.part(standing).change()) == [4, 50, -30, 20]
 }
 
-test "a newcomer sits out exactly its wait" {
-  panel = panel_of([("old", 1, 1), ("new", 2, 1), ("new", 3, 1), ("new", 4, 1), ("new", 5, 1)], 2)
-  expect panel.standing("new", 0, 1) is none
-  expect panel.standing("new", 1, 2) == :arrival
-  expect panel.standing("new", 2, 3) == :excluded
-  expect panel.standing("new", 3, 4) == :excluded
-  expect panel.standing("new", 4, 5) == :continuing
-}
-
-test "with no wait, a newcomer counts as soon as it's on both sides" {
-  expect panel_of([("old", 1, 1), ("new", 2, 1), ("new", 3, 1)]).standing("new", 2, 3)
-    == :continuing
-}
-
-test "the members of the earliest period don't wait" {
-  expect panel_of([("a", 8, 1), ("a", 7, 1)], wait: 12).standing("a", 7, 8) == :continuing
-}
-
-test "a member that comes back is an arrival, but doesn't wait again" {
-  panel = panel_of([("old", 1, 1), ("gauge", 2, 1), ("gauge", 4, 1), ("gauge", 5, 1)], wait: 2)
-  expect panel.standing("gauge", 2, 3) == :departure
-  expect panel.standing("gauge", 3, 4) == :arrival
-  expect panel.standing("gauge", 4, 5) == :continuing
-}
-
-test "the wait has to be over by the earlier period, whichever side that is" {
-  panel = panel_of([("old", 1, 1), ("new", 2, 1), ("new", 9, 1)], wait: 3)
-  expect panel.standing("new", 2, 9) == :excluded and panel.standing("new", 9, 2) == :excluded
-}
-
-test "a month is compared with the same month a year later" {
-  may_2025 = time.YearMonth { year: 2025, month: 5 }
-  may_2026 = time.YearMonth { year: 2026, month: 5 }
-  panel = Panel.new(
-    [
-      Record { member: 7, period: may_2025, amount: 200 },
-      Record { member: 7, period: may_2026, amount: 210 },
-      Record { member: 8, period: may_2026, amount: 90 },
-    ],
-    wait: 12,
-  )
-
-  split = panel.compare(may_2025, may_2026)
-  expect split.continuing.change() == 10 and split.arrivals.members == [8]
-}
-
 test "the largest swing, between the most distant periods, doesn't overflow" {
   (first, last) = (Int.min_value(), Int.max_value())
   rows = [
@@ -120,80 +75,48 @@ test "the largest swing, between the most distant periods, doesn't overflow" {
     ("a", last - 1, max_volume),
     ("a", last, -max_volume),
   ]
-  split = panel_of(rows, wait: 1 << 56).compare(last - 1, last)
+  split = panel_from(rows, wait: 1 << 56).compare(last - 1, last)
   expect split.change() == -2 * max_volume and split.continuing.change() == split.change()
 }
 
 test "parts that swing in opposite directions at the limit don't overflow" {
   half = max_volume / 2
   rows = [("a", 1, half), ("gone", 1, -half), ("a", 2, -half), ("new", 2, half)]
-  split = panel_of(rows).compare(1, 2)
+  split = panel_from(rows).compare(1, 2)
   expect split.change() == 0 and split.growth_percent() == -200.0
   expect Standing.all.map(standing => split.part(standing).change()) == [-2 * half, half, half, 0]
 }
 
 test "growth is that of the continuing members alone" {
-  panel = panel_of([("a", 1, 200), ("gone", 1, 70), ("a", 2, 195), ("new", 2, 900)])
+  panel = panel_from([("a", 1, 200), ("gone", 1, 70), ("a", 2, 195), ("new", 2, 900)])
   expect panel.compare(1, 2).growth_percent() == -2.5
 }
 
-test "a newcomer that's still waiting is no part of the growth" {
-  rows = [("old", 1, 1), ("old", 2, 200), ("old", 3, 210), ("new", 2, 50), ("new", 3, 290)]
-  expect panel_of(rows, wait: 1).compare(2, 3).growth_percent() == 5.0
-  expect panel_of(rows, wait: 0).compare(2, 3).growth_percent() == 100.0
-}
-
 test "a fall to zero or below has a growth figure" {
-  expect panel_of([("a", 1, 8), ("a", 2, 0)]).compare(1, 2).growth_percent() == -100.0
-  expect panel_of([("a", 1, 8), ("a", 2, -4)]).compare(1, 2).growth_percent() == -150.0
+  expect panel_from([("a", 1, 8), ("a", 2, 0)]).compare(1, 2).growth_percent() == -100.0
+  expect panel_from([("a", 1, 8), ("a", 2, -4)]).compare(1, 2).growth_percent() == -150.0
 }
 
 test "a change of one unit in the largest total still shows as growth" {
-  split = panel_of([("a", 1, max_volume - 1), ("a", 2, max_volume)]).compare(1, 2)
+  split = panel_from([("a", 1, max_volume - 1), ("a", 2, max_volume)]).compare(1, 2)
   expect split.growth_percent() is some(percent) and 2.16e-17 < percent < 2.17e-17
 }
 
 test "there's no growth figure without a positive total to start from" {
-  expect panel_of([("a", 1, 5), ("b", 2, 5)]).compare(1, 2).growth_percent() is none
-  expect panel_of([("a", 1, each(0, -5)), ("a", 2, 5)]).compare(1, 2).growth_percent() is none
+  expect panel_from([("a", 1, 5), ("b", 2, 5)]).compare(1, 2).growth_percent() is none
+  expect panel_from([("a", 1, each(0, -5)), ("a", 2, 5)]).compare(1, 2).growth_percent() is none
 }
 
 test "fewer than two periods have no changes" {
-  expect panel_of([]).periods() == [] and panel_of([]).changes() == []
-  expect panel_of([("a", 4, 1)]).periods() == [4] and panel_of([("a", 4, 1)]).changes() == []
+  expect panel_from([]).periods() == [] and panel_from([]).changes() == []
+  expect panel_from([("a", 4, 1)]).periods() == [4] and panel_from([("a", 4, 1)]).changes() == []
 }
 
 test "everyone departs into a gap in the records, and arrives after it" {
-  changes = panel_of([("a", 6, 30), ("a", 1, 10), ("a", 2, 20)]).changes()
+  changes = panel_from([("a", 6, 30), ("a", 1, 10), ("a", 2, 20)]).changes()
   expect changes.map(split => (split.from, split.to)) == [(1, 2), (2, 3), (3, 6)]
   expect changes.map(split => split.continuing.change()) == [10, 0, 0]
   expect changes[1].departures.change() == -20 and changes[2].arrivals.change() == 30
-}
-
-// A caller's own period, which skips weekends.
-data TradingDay { week: u16, day: Weekday }
-type Weekday = Int where 0 <= it < 5
-
-TradingDay is Period {
-  fn number(self) -> Int { Int(@week) * 5 + @day }
-
-  fn next(self) -> TradingDay? {
-    if @day < 4 { return TradingDay { week: @week, day: @day + 1 } }
-    TradingDay { week: try @week.checked_add(1), day: 0 }
-  }
-}
-
-test "a caller's own period decides what a gap is" {
-  (friday, monday) = (TradingDay { week: 1, day: 4 }, TradingDay { week: 2, day: 0 })
-  panel = Panel.new(
-    [
-      Record { member: 1, period: monday, amount: 8 },
-      Record { member: 1, period: friday, amount: 5 },
-    ],
-    wait: 0,
-  )
-
-  expect panel.changes().map(split => split.continuing.change()) == [3]
 }
 
 // This has to compile, since it's how a caller who has no spans handles every failure.

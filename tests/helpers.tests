@@ -31,6 +31,10 @@ pub fn records_of(rows: Grid) -> List<Record<Text, Int>> {
   records_over(rows, column => column + 1)
 }
 
+pub fn from_2025(rows: Grid) -> List<Record<Text, Int>> {
+  records_over(rows, column => 2025 + column)
+}
+
 // Each span is a member, its first period and its last.
 pub fn panel_of(
   rows: Grid,
@@ -58,3 +62,7 @@ pub fn relay(links: [(Int, Int)]) -> Grid {
     at => List.filled<Int?>(at, none) + [some(links[at].0), some(links[at].1)],
   )
 }
+
+// A member whose amounts never change, and the index that it gives.
+pub const steady: List<Int?> = [100, 100, 100, 100]
+pub const flat: List<Reading> = [:start, :linked(100.0), :linked(100.0), :linked(100.0)]

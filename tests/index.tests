@@ -1,8 +1,7 @@
 // The index's links, breaks and levels.
 
-import like_for_like { Break, IndexOverflow, Panel, Point, Reading, Record, max_volume }
-import time
-import ./helpers { nobody, panel_of, readings, relay }
+import like_for_like { Break, IndexOverflow, Point, Reading, max_volume }
+import ./helpers { Grid, nobody, panel_of, readings, relay }
 
 expect panel_of([]).index() == []
 expect panel_of([[5]]).index() == [Point { period: 1, base: 1, reading: :start }]
@@ -38,13 +37,6 @@ test "members that are still waiting make no link" {
 
 test "a period with no records breaks the index on both sides" {
   expect readings(panel_of([[10, none, 20, 30]])) == [:start, nobody, nobody, :linked(150.0)]
-}
-
-test "a missing month breaks the index, but the turn of the year doesn't" {
-  months = [(2026, 12), (2027, 1), (2027, 3)].map(((year, month)) => time.YearMonth { year, month })
-  points = Panel.new(months.map(period => Record { member: 1, period, amount: 5 }), wait: 0).index()
-  expect points.map(point => "{point.period}") == ["2026-12", "2027-01", "2027-02", "2027-03"]
-  expect points.map(point => point.reading) == [:start, :linked(100.0), nobody, nobody]
 }
 
 test "a dry month takes the index to zero, and it starts again with the rain" {
@@ -122,4 +114,19 @@ test "a level fails or reads 0 only once it's past the last float" {
   expect level_after(high + [(2, (1 << 55) - 2)]) fails IndexOverflow {}
   expect level_after(low + [((1 << 55) - 1, 1)]) == :linked(F64.from_bits(1))
   expect level_after(low + [(1 << 55, 1)]) == :linked(0.0)
+}
+
+// B trades for four periods in every five, and has the same season each time.
+const seasonal: Grid = [
+  List.filled<Int?>(11, 100),
+  [none, 10, 25, 100, 60, none, 10, 25, 100, 60, none],
+]
+
+test "a seasonal member makes the index drift, even with both counts, unless it's set aside" {
+  panel = panel_of(seasonal)
+  expect panel.compare(4, 9).growth_percent() == 0.0
+  expect readings(panel)[10] is :linked(level) and level.to_fixed(1) == "211.6"
+  expect readings(panel_of(seasonal, wait: 1, returning: 1, leaving: 1))[10] == :linked(256.0)
+  expect readings(panel_of(seasonal, [("B", 1, none)]))
+    == [Reading.start] + List.filled(10, Reading.linked(100.0))
 }

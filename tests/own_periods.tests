@@ -115,3 +115,29 @@ test "a period that has no next is refused if there's a later one" {
 test "a duplicate is named before a misnumbered period, wherever it is" {
   expect panel_over([3, 9, 9].map(count => Term { count })) fails :duplicate(2)
 }
+
+// It skips weekends.
+data TradingDay { week: u16, day: Weekday }
+type Weekday = Int where 0 <= it < 5
+
+TradingDay is Period {
+  fn number(self) -> Int { Int(@week) * 5 + @day }
+
+  fn next(self) -> TradingDay? {
+    if @day < 4 { return TradingDay { week: @week, day: @day + 1 } }
+    TradingDay { week: try @week.checked_add(1), day: 0 }
+  }
+}
+
+test "a caller's own period decides what a gap is" {
+  (friday, monday) = (TradingDay { week: 1, day: 4 }, TradingDay { week: 2, day: 0 })
+  panel = Panel.new(
+    [
+      Record { member: 1, period: monday, amount: 8 },
+      Record { member: 1, period: friday, amount: 5 },
+    ],
+    wait: 0,
+  )
+
+  expect panel.changes().map(split => split.continuing.change()) == [3]
+}

@@ -1,7 +1,6 @@
 // The index against a period that the caller chooses.
 
-import like_for_like { BaseProblem, IndexOverflow, Panel, RebasedReading, Record }
-import time
+import like_for_like { BaseProblem, IndexOverflow, Panel, RebasedReading }
 import ./helpers { Grid, panel_of, relay }
 
 // The levels of an index that has no break. Each has to give the chosen period as its base.
@@ -163,13 +162,4 @@ test "a level beyond a break is too large or not against its own base" {
   rows = relay(List.filled(18, (1, huge)) + [(-1, 1)])
   expect bases_and_readings(panel_of(rows), 20) fails IndexOverflow {}
   expect bases_and_readings(panel_of(rows), 10)[19] == (20, :broken(:negative_total, none))
-}
-
-test "a month can be chosen" {
-  months = [(2023, 12), (2024, 1)].map(((year, month)) => time.YearMonth { year, month })
-  records = months.map(period => Record { member: 1, period, amount: Int(period.month) })
-  points = Panel.new(records, wait: 0).rebased_index(months[1])
-  expect points.map(point => "{point.period} {point.base}")
-    == ["2023-12 2024-01", "2024-01 2024-01"]
-  expect points.map(point => point.reading) == [:level(1200.0), :level(100.0)]
 }

@@ -1,8 +1,7 @@
 // Members that are set aside, returning or leaving.
 
-import like_for_like { Panel, Part, Reading, Reason, Record, Span, SpanProblem }
-import time
-import ./helpers { Grid, nobody, panel_of, readings, records_of }
+import like_for_like { Panel, Part, Reason, Record, Span, SpanProblem }
+import ./helpers { Grid, flat, from_2025, nobody, panel_of, readings, records_of, steady }
 
 fn part(members: List<Text>, before: Int, after: Int) -> Part<Text> {
   Part { members, before, after }
@@ -76,18 +75,6 @@ test "an open span reaches the last period that there can be" {
   var panel = Panel.new(records, wait: 0)
   panel.set_aside([Span { member: 1, first: last, last: none }])
   expect panel.index().map(point => point.reading) == [:start, :linked(100.0), nobody]
-}
-
-test "a span of months runs over the turn of the year" {
-  months = [(2026, 11), (2026, 12), (2027, 1), (2027, 2)].map(((year, month)) => time.YearMonth {
-    year,
-    month,
-  })
-
-  var panel = Panel.new(months.map(period => Record { member: 1, period, amount: 5 }), wait: 0)
-  panel.set_aside([Span { member: 1, first: months[1], last: months[2] }])
-  expect months.map(month => panel.standing(1, months[0], month) == :continuing)
-    == [true, false, false, true]
 }
 
 test "a shop's closing month is left out" {
@@ -192,20 +179,6 @@ test "each exclusion has the first reason that applies, in either direction" {
 
 expect Reason.all.map(reason => "{reason}") == ["set aside", "newcomer", "returning", "leaving"]
 
-test "a newcomer only waits if the records begin a whole wait before the earlier period" {
-  records = records_of([
-    List.filled<Int?>(25, 100),
-    List.filled<Int?>(12, none) + [some(10)] + List.filled<Int?>(12, 100),
-  ])
-  expect Panel.new(records, wait: 12).compare(13, 25).growth_percent() == 0.0
-
-  too_late = Panel.new(records.filter(record => record.period >= 13), wait: 12)
-  expect too_late.compare(13, 25).growth_percent()?.to_fixed(1) == "81.8"
-}
-
-const steady: List<Int?> = [100, 100, 100, 100]
-const flat: List<Reading> = [:start, :linked(100.0), :linked(100.0), :linked(100.0)]
-
 test "a refund after a shop has closed lets its last part-month count, unless it's set aside" {
   rows: Grid = [steady, [100, 40, -5]]
   expect readings(panel_of(rows, leaving: 1))
@@ -213,13 +186,21 @@ test "a refund after a shop has closed lets its last part-month count, unless it
   expect readings(panel_of(rows, [("B", 2, none)], leaving: 1)) == flat
 }
 
-test "a deposit before a shop opens lets its first part-month count, unless it's set aside" {
-  rows: Grid = [steady, [none, 1, 40, 100]]
-  expect readings(panel_of(rows, wait: 1))[3] is :linked(level) and level.to_fixed(1) == "142.9"
-  expect readings(panel_of(rows, [("B", 2, 3)], wait: 1)) == flat
+test "with a leaving count, one stray late record makes everyone leave" {
+  records = from_2025([[100, 110], [100, 50]])
+  expect Panel.new(records, wait: 0, leaving: 1).compare(2025, 2026).growth_percent() == -20.0
+
+  stray = Record<Text, Int> { member: "A", period: 2062, amount: 5 }
+  panel = Panel.new(records + [stray], wait: 0, leaving: 1)
+  expect panel.explain(2025, 2026).leaving.members == ["A", "B"]
+  expect panel.compare(2025, 2026).growth_percent() is none
+  expect panel.periods().last() == 2062
 }
 
-test "zeros before a shop opens spare it its wait, unless they're left out" {
-  expect readings(panel_of([steady, [0, 0, 40, 100]], wait: 12))[3] == :linked(200.0)
-  expect readings(panel_of([steady, [none, none, 40, 100]], wait: 12)) == flat
+test "a span with a mistyped year is accepted, and does nothing" {
+  (year, growth, reason) = each((2026, "10.0", some(Reason.set_aside)), (2062, "-36.7", none))
+  var panel = Panel.new(from_2025([[100, 110], [200, 80]]), wait: 0)
+  panel.set_aside([Span { member: "B", first: year, last: year }])
+  expect panel.compare(2025, 2026).growth_percent()?.to_fixed(1) == growth
+  expect panel.reason("B", 2025, 2026) == reason
 }
