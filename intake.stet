@@ -1,6 +1,7 @@
 // Checks a caller's records, and arranges them by period and by member.
 
-import ./period { Period, is_in_step }
+import ./numbering { is_in_step }
+import ./period { Period }
 
 // What one member, such as a shop or a rain gauge, recorded in one period. The amount is a count of
 // your smallest unit, such as cents. A member with an amount of 0 is present, and a member with no

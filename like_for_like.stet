@@ -12,10 +12,12 @@ import ./absences
 import ./comparison { Entry }
 import ./index { Chain, Fraction, Step }
 import ./intake { has_duplicate, is_misnumbered, names_first_fault, sum_in, volume, volume_of }
-import ./period { are_in_step, is_timeline, is_well_numbered }
+import ./numbering { are_in_step, is_well_numbered }
+import ./period
 import ./rebase
 import ./schedule { Schedule }
 import ./span
+import ./timeline { is_timeline }
 
 pub trait Period = period.Period
 pub type Record<M: Key + Copy + Owned, P: Period> = intake.Record<M, P>
@@ -162,7 +164,7 @@ pub fn Panel.new(
 
   amounts = intake.amounts_by_period(records)
   prove every record in records { amounts.keys().has(record.period) }
-  if period.find_misnumbered(amounts.keys()) is some(faulty) {
+  if numbering.find_misnumbered(amounts.keys()) is some(faulty) {
     at = records.find_where(record => record.period == faulty) else panic("it's a recorded period")
     fail Problem.misnumbered(at)
   }
@@ -245,7 +247,7 @@ pub fn Panel.total(self, period: P) -> Int {
 pub fn Panel.periods(self) -> List<P> {
   claim is_timeline(result, @recorded_periods())
 
-  period.timeline(@amounts.keys())
+  timeline.timeline(@amounts.keys())
 }
 
 // The periods that have at least one record.
@@ -520,7 +522,7 @@ pub fn Panel.rebased_index(self, base: P) -> List<RebasedPoint<P>>
   chosen = periods.find(base) else panic("it's a recorded period")
 
   // The period is listed only once, so `chosen` is the position that the claims speak of.
-  proof period.rising_periods_are_distinct(periods)
+  proof numbering.rising_periods_are_distinct(periods)
   prove every at in 0..periods.size { (periods[at] == base) == (at == chosen) }
 
   steps = @steps(periods)
