@@ -5,6 +5,9 @@ import ./period { Period }
 import ./schedule { Schedule, Stretch }
 
 // A member sits out `count` periods, starting with each of its returns.
+//
+// Keep this `internal`. If it were `pub`, every caller's release would have to prove its `proved
+// require` for their own types, which is slow and can fail.
 internal fn after_returns<M: Key + Copy + Owned, P: Period>(
   records: [Record<M, P>],
   first_seen: Map<M, Int>,
@@ -33,7 +36,7 @@ internal fn after_returns<M: Key + Copy + Owned, P: Period>(
 }
 
 // A member sits out `count` periods, ending with each record after which it leaves.
-pub fn before_leavings<M: Key + Copy + Owned, P: Period>(
+internal fn before_leavings<M: Key + Copy + Owned, P: Period>(
   records: [Record<M, P>],
   count: Size,
 ) -> Schedule<M> {
@@ -66,7 +69,7 @@ fn presences<M: Key + Copy + Owned, P: Period>(records: [Record<M, P>]) -> Set<(
 
 // This period is among the first `count` from a record whose member had none in the period before,
 // and had one earlier.
-pub spec fn is_returning<M: Key + Copy + Owned, P: Period>(
+internal spec fn is_returning<M: Key + Copy + Owned, P: Period>(
   records: [Record<M, P>],
   count: Int,
   member: M,
@@ -84,7 +87,7 @@ pub spec fn is_returning<M: Key + Copy + Owned, P: Period>(
 
 // This period is among the last `count` up to a record whose member has none in the next period,
 // and which isn't in the latest period of all.
-pub spec fn is_leaving<M: Key + Copy + Owned, P: Period>(
+internal spec fn is_leaving<M: Key + Copy + Owned, P: Period>(
   records: [Record<M, P>],
   count: Int,
   member: M,
@@ -98,7 +101,7 @@ pub spec fn is_leaving<M: Key + Copy + Owned, P: Period>(
   }
 }
 
-pub spec fn has_record<M: Key + Copy + Owned, P: Period>(
+internal spec fn has_record<M: Key + Copy + Owned, P: Period>(
   records: [Record<M, P>],
   member: M,
   number: Int,

@@ -137,7 +137,7 @@ pub fn Explanation.part(self, reason: Reason) -> edit Part<M> {
 }
 
 // One member's amount on one side of a comparison.
-pub data Entry<M: Owned> { member: M, amount: Int, standing: Standing }
+internal data Entry<M: Owned> { member: M, amount: Int, standing: Standing }
 
 internal fn gather<M: Key + Copy + Owned>(
   before: [Entry<M>],
@@ -177,21 +177,21 @@ internal fn gather<M: Key + Copy + Owned>(
   }
 }
 
-pub spec fn sum_of<M: Owned>(entries: [Entry<M>], standing: Standing) -> Int {
+internal spec fn sum_of<M: Owned>(entries: [Entry<M>], standing: Standing) -> Int {
   entries.sum(entry => if entry.standing == standing { entry.amount } else { 0 })
 }
 
-pub spec fn has_each_member_once<M: Key + Owned>(entries: [Entry<M>]) -> Bool {
+internal spec fn has_each_member_once<M: Key + Owned>(entries: [Entry<M>]) -> Bool {
   every i in 0..entries.size {
     every j in 0..i { entries[i].member != entries[j].member }
   }
 }
 
-pub spec fn volume_of<M: Owned>(entries: [Entry<M>]) -> Int {
+internal spec fn volume_of<M: Owned>(entries: [Entry<M>]) -> Int {
   entries.sum(entry => max(entry.amount, -entry.amount))
 }
 
-pub proof fn standings_share_the_sum<M: Owned>(entries: [Entry<M>]) {
+internal proof fn standings_share_the_sum<M: Owned>(entries: [Entry<M>]) {
   claim entries.sum(entry => entry.amount)
     == sum_of(entries, :continuing)
       + sum_of(entries, :arrival)
@@ -202,7 +202,7 @@ pub proof fn standings_share_the_sum<M: Owned>(entries: [Entry<M>]) {
   }
 }
 
-pub proof fn entries_keep_the_sums<M: Key + Copy + Owned>(
+internal proof fn entries_keep_the_sums<M: Key + Copy + Owned>(
   entries: [Entry<M>],
   members: Map<M, Int>,
 ) {

@@ -115,19 +115,19 @@ internal fn Step.point(self, base: P, level: F64) -> Point<P> {
 // A level, which is exactly `total * numerator / denominator`, so rounding errors never add up.
 // `total` is kept out of the fraction, which then only has to grow when the comparable members
 // change.
-pub type Chain {
+internal type Chain {
   total: Int,
   numerator: big.Integer,
   denominator: big.Integer,
 
   // The same level as a plain product of the links, which only proofs see.
-  pub readonly level: ProofOnly<Fraction>,
+  internal readonly level: ProofOnly<Fraction>,
 }
   claim @denominator.value() > 0 and @numerator.value() > 0 and @total >= 0
   claim @level.bottom > 0 and @level.equals(@total * @numerator.value(), @denominator.value())
   claim (@level.top == 0) == (@total == 0)
 
-pub fn Chain.new() -> Chain {
+internal fn Chain.new() -> Chain {
   claim result.level == Fraction { top: 100, bottom: 1 }
 
   Chain {
@@ -180,25 +180,27 @@ fn Chain.rounded(self) -> F64 fails IndexOverflow {
 }
 
 // An exact level, for claims.
-pub spec data Fraction { top: Int, bottom: Int }
+internal spec data Fraction { top: Int, bottom: Int }
 
-pub spec fn Fraction.equals(self, top: Int, bottom: Int) -> Bool { @top * bottom == top * @bottom }
+internal spec fn Fraction.equals(self, top: Int, bottom: Int) -> Bool {
+  @top * bottom == top * @bottom
+}
 
-pub spec fn Fraction.is_same_as(self, other: Fraction) -> Bool {
+internal spec fn Fraction.is_same_as(self, other: Fraction) -> Bool {
   @bottom > 0 and other.bottom > 0 and @equals(other.top, other.bottom)
 }
 
-pub spec fn Fraction.times(self, top: Int, bottom: Int) -> Fraction {
+internal spec fn Fraction.times(self, top: Int, bottom: Int) -> Fraction {
   Fraction { top: @top * top, bottom: @bottom * bottom }
 }
 
 // What this level reads if the level `base` is taken as 100.
-pub spec fn Fraction.against(self, base: Fraction) -> Fraction {
+internal spec fn Fraction.against(self, base: Fraction) -> Fraction {
   Fraction { top: 100 * @top * base.bottom, bottom: @bottom * base.top }
 }
 
 // Why an index at this level can't be linked by comparable members that have these totals.
-pub spec fn Fraction.break_for(self, is_empty: Bool, before: Int, after: Int) -> Break? {
+internal spec fn Fraction.break_for(self, is_empty: Bool, before: Int, after: Int) -> Break? {
   if is_empty { return :no_comparable_members }
   if min(before, after) < 0 { return :negative_total }
   if before == 0 { return :growth_from_zero }
@@ -207,7 +209,7 @@ pub spec fn Fraction.break_for(self, is_empty: Bool, before: Int, after: Int) ->
 
 // `divide_to_float` gives this for two numbers in this ratio. That's the nearest F64, or none if
 // it's too large for one.
-pub spec fn Fraction.rounds_to(self, rounded: F64?) -> Bool {
+internal spec fn Fraction.rounds_to(self, rounded: F64?) -> Bool {
   any top: big.Integer, bottom: big.Integer {
     bottom.value() > 0
       and @equals(top.value(), bottom.value())

@@ -33,7 +33,7 @@ pub Problem is Shown {
 }
 
 // Fails at the first record that can't be accepted.
-pub fn amounts_by_period<M: Key + Copy + Owned, P: Period>(
+internal fn amounts_by_period<M: Key + Copy + Owned, P: Period>(
   records: [Record<M, P>],
 ) -> Map<P, Map<M, Int>> {
   claim fails
@@ -74,7 +74,9 @@ pub fn amounts_by_period<M: Key + Copy + Owned, P: Period>(
 }
 
 // The number of each member's earliest period.
-pub fn first_periods<M: Key + Copy + Owned, P: Period>(records: [Record<M, P>]) -> Map<M, Int> {
+internal fn first_periods<M: Key + Copy + Owned, P: Period>(
+  records: [Record<M, P>],
+) -> Map<M, Int> {
   claim every record in records {
     result.get(record.member) is some(first) and first <= record.period.number()
   }
@@ -101,11 +103,17 @@ pub fn first_periods<M: Key + Copy + Owned, P: Period>(records: [Record<M, P>]) 
   first_seen
 }
 
-pub spec fn sum_in<M: Key + Copy + Owned, P: Period>(records: [Record<M, P>], period: P) -> Int {
+internal spec fn sum_in<M: Key + Copy + Owned, P: Period>(
+  records: [Record<M, P>],
+  period: P,
+) -> Int {
   records.sum(record => if record.period == period { record.amount } else { 0 })
 }
 
-pub spec fn volume<M: Key + Copy + Owned, P: Period>(records: [Record<M, P>], period: P) -> Int {
+internal spec fn volume<M: Key + Copy + Owned, P: Period>(
+  records: [Record<M, P>],
+  period: P,
+) -> Int {
   claim result >= 0
 
   records.sum(record => if record.period == period {
@@ -116,13 +124,17 @@ pub spec fn volume<M: Key + Copy + Owned, P: Period>(records: [Record<M, P>], pe
 }
 
 // One period's amounts, added up without their signs.
-pub spec fn volume_of<M: Key + Copy + Owned>(members: Map<M, Int>) -> Int {
+internal spec fn volume_of<M: Key + Copy + Owned>(members: Map<M, Int>) -> Int {
   members.values().sum(amount => max(amount, -amount))
 }
 
 // A sum stays within its volume at every step, however its signs fall, and whichever amounts it
 // leaves out.
-pub proof fn sum_stays_within_volume<T: Exact>(items: [T], term: fn(T) -> Int, size: fn(T) -> Int) {
+internal proof fn sum_stays_within_volume<T: Exact>(
+  items: [T],
+  term: fn(T) -> Int,
+  size: fn(T) -> Int,
+) {
   require every item in items { -size(item) <= term(item) <= size(item) }
 
   claim every count in 0..=items.size {
@@ -132,7 +144,7 @@ pub proof fn sum_stays_within_volume<T: Exact>(items: [T], term: fn(T) -> Int, s
   claim -items.sum(size) <= items.sum(term) <= items.sum(size)
 }
 
-pub spec fn has_duplicate<M: Key + Copy + Owned, P: Period>(records: [Record<M, P>]) -> Bool {
+internal spec fn has_duplicate<M: Key + Copy + Owned, P: Period>(records: [Record<M, P>]) -> Bool {
   any i in 0..records.size {
     any j in 0..i {
       records[i].member == records[j].member and records[i].period == records[j].period
@@ -141,7 +153,7 @@ pub spec fn has_duplicate<M: Key + Copy + Owned, P: Period>(records: [Record<M, 
 }
 
 // This period is out of step with that of one of the records, which may be itself.
-pub spec fn is_misnumbered<M: Key + Copy + Owned, P: Period>(
+internal spec fn is_misnumbered<M: Key + Copy + Owned, P: Period>(
   records: [Record<M, P>],
   period: P,
 ) -> Bool {
@@ -150,7 +162,7 @@ pub spec fn is_misnumbered<M: Key + Copy + Owned, P: Period>(
 
 // The record that's named has the fault that it's said to have. If that's a duplicate or too large,
 // no record before it is either.
-pub spec fn names_first_fault<M: Key + Copy + Owned, P: Period>(
+internal spec fn names_first_fault<M: Key + Copy + Owned, P: Period>(
   problem: Problem,
   records: [Record<M, P>],
 ) -> Bool {
@@ -173,7 +185,7 @@ spec fn is_sound_before<M: Key + Copy + Owned, P: Period>(
 }
 
 // The amounts have each record and nothing else, and each period has the sum of its records.
-pub spec fn holds_exactly<M: Key + Copy + Owned, P: Period>(
+internal spec fn holds_exactly<M: Key + Copy + Owned, P: Period>(
   amounts: Map<P, Map<M, Int>>,
   records: [Record<M, P>],
 ) -> Bool {

@@ -3,6 +3,10 @@
 //
 // This file has what a caller can do, and each call's claims say what a caller can rely on. The
 // workings, and the terms that the claims use, are in the parts in panel/.
+//
+// Throughout the package, a helper that modules share is `internal`, and `pub` is for what callers
+// can reach. Their releases depend on that: each has to prove any `proved require` on a `pub fn`,
+// even in a private module, for its own types. test/release.sh fails if there's one.
 
 pub module
 

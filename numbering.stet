@@ -5,6 +5,9 @@ import time
 import ./period { Period }
 
 // Finds one of these distinct periods that's out of step with its own `next`, or with another.
+//
+// Keep this `internal`. If it were `pub`, every caller's release would have to prove its `proved
+// require` for their own types, which is slow and can fail.
 internal fn find_misnumbered<P: Period>(recorded: [P]) -> P? {
   proved require are_distinct(recorded)
   claim (result is none) == are_in_step(recorded)
@@ -71,7 +74,7 @@ proof fn neighbors_are_enough<P: Period>(sorted: [P]) {
   }
 }
 
-pub proof fn rising_periods_are_distinct<P: Period>(periods: [P]) {
+internal proof fn rising_periods_are_distinct<P: Period>(periods: [P]) {
   require every at in 1..periods.size { periods[at - 1].number() < periods[at].number() }
   claim every i in 0..periods.size {
     every j in 0..i { periods[j].number() < periods[i].number() }
@@ -80,7 +83,7 @@ pub proof fn rising_periods_are_distinct<P: Period>(periods: [P]) {
   if periods.size > 1 { rising_periods_are_distinct(periods[..periods.size - 1]) }
 }
 
-pub spec fn are_distinct<P: Period>(periods: [P]) -> Bool {
+internal spec fn are_distinct<P: Period>(periods: [P]) -> Bool {
   every i in 0..periods.size {
     every j in 0..i { periods[i] != periods[j] }
   }
@@ -88,14 +91,14 @@ pub spec fn are_distinct<P: Period>(periods: [P]) -> Bool {
 
 // If this period has a next, that's numbered one more. Unless `other` is this period or an earlier
 // one, it has to have one, and `other` is that or comes after it.
-pub spec fn is_in_step<P: Period>(period: P, other: P) -> Bool {
+internal spec fn is_in_step<P: Period>(period: P, other: P) -> Bool {
   is_no_later = other == period or other.number() < period.number()
   next = period.next() else return is_no_later
   next.number() == period.number() + 1
     and (is_no_later or other == next or other.number() > next.number())
 }
 
-pub spec fn are_in_step<P: Period>(periods: [P]) -> Bool {
+internal spec fn are_in_step<P: Period>(periods: [P]) -> Bool {
   every period in periods {
     every other in periods { is_in_step(period, other) }
   }
@@ -103,7 +106,7 @@ pub spec fn are_in_step<P: Period>(periods: [P]) -> Bool {
 
 // What a type of period has to keep to: no two share a number, and `next` goes up by one for as
 // long as there's a later period.
-pub spec fn is_well_numbered<P: Period>() -> Bool {
+internal spec fn is_well_numbered<P: Period>() -> Bool {
   every a: P, b: P {
     (a.number() == b.number()) == (a == b)
       and if a.next() is some(next) {
@@ -114,6 +117,7 @@ pub spec fn is_well_numbered<P: Period>() -> Bool {
   }
 }
 
+// Nothing calls these three. They're laws for callers, so they're `pub`.
 pub proof fn ints_are_numbered_in_order(a: Int, b: Int) {
   claim is_well_numbered<Int>() and (a.number() < b.number()) == (a < b)
 }

@@ -2,15 +2,15 @@
 // costs no more than a short one.
 
 // Period numbers from `first` to `last`, both included. A count can reach past the ends of an Int.
-pub data Stretch { first: i128, last: i128 }
+internal data Stretch { first: i128, last: i128 }
 
-pub spec fn Stretch.covers(self, number: Int) -> Bool { @first <= number <= @last }
+internal spec fn Stretch.covers(self, number: Int) -> Bool { @first <= number <= @last }
 
-pub type Schedule<M: Key + Copy + Owned> { by_member: Map<M, List<Stretch>> }
+internal type Schedule<M: Key + Copy + Owned> { by_member: Map<M, List<Stretch>> }
   claim every _, stretches in @by_member { are_in_order(stretches) }
 
 // The stretches can be in any order, and may overlap.
-pub fn Schedule.new(stretches: [(M, Stretch)]) -> Schedule<M> {
+internal fn Schedule.new(stretches: [(M, Stretch)]) -> Schedule<M> {
   claim every member: M, number: Int {
     result.has(member, number)
       == any pair in stretches { pair.0 == member and pair.1.covers(number) }
@@ -21,7 +21,7 @@ pub fn Schedule.new(stretches: [(M, Stretch)]) -> Schedule<M> {
   schedule
 }
 
-pub fn Schedule.add(edit self, stretches: [(M, Stretch)]) {
+internal fn Schedule.add(edit self, stretches: [(M, Stretch)]) {
   claim every member: M, number: Int {
     @has(member, number)
       == ((old self).has(member, number)
@@ -48,11 +48,11 @@ pub fn Schedule.add(edit self, stretches: [(M, Stretch)]) {
 }
 
 // Whether one of a member's stretches covers the period that has this number.
-pub spec fn Schedule.has(self, member: M, number: Int) -> Bool {
+internal spec fn Schedule.has(self, member: M, number: Int) -> Bool {
   @by_member.get(member) is some(stretches) and is_covered(stretches, number)
 }
 
-pub fn Schedule.has_either(self, member: M, from: Int, to: Int) -> Bool {
+internal fn Schedule.has_either(self, member: M, from: Int, to: Int) -> Bool {
   claim result == (@has(member, from) or @has(member, to))
 
   // Even an empty Map would hash the member, and slow down callers who have no use for this rule.

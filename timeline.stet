@@ -5,7 +5,7 @@ import ./period { Period }
 
 // Puts distinct periods in order, and adds the first period of each gap between them. That's enough
 // to stop a comparison from jumping the gap, and one mistyped year can't add millions of periods.
-pub fn timeline<P: Period>(recorded: [P]) -> List<P> {
+internal fn timeline<P: Period>(recorded: [P]) -> List<P> {
   spec is_fit = are_distinct(recorded) and are_in_step(recorded)
 
   claim if is_fit { is_timeline(result, recorded) }
@@ -48,7 +48,7 @@ pub fn timeline<P: Period>(recorded: [P]) -> List<P> {
 
 // The periods are in order, and have each recorded one. That's followed by the very next period, if
 // by any. Any other period stands for a gap, so it lies between two recorded ones.
-pub spec fn is_timeline<P: Period>(periods: [P], recorded: [P]) -> Bool {
+internal spec fn is_timeline<P: Period>(periods: [P], recorded: [P]) -> Bool {
   (every period in recorded { periods.has(period) })
     and (every at in 1..periods.size { periods[at - 1].number() < periods[at].number() })
     and (every at in 1..periods.size {
