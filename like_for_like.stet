@@ -537,7 +537,7 @@ pub fn Panel.rebased_index(self, base: P) -> List<RebasedPoint<P>>
   // What `rebase` claims of the steps is what's claimed here of the records.
   prove every at in 0..steps.size {
     rebase.base_for(steps, chosen, at) == @base_for(periods, chosen, at)
-      and rebase.rebased(steps, chosen, at) == @rebased_level(periods, chosen, at)
+      and rebase.rebased_level(steps, chosen, at) == @rebased_level(periods, chosen, at)
   }
 
   points = rebase.points(steps, chosen)

@@ -35,11 +35,12 @@ internal fn points<P: Period>(steps: [Step<P>], chosen: Int) -> List<RebasedPoin
   proved require are_chained(steps) and 0 <= chosen < steps.size and steps[chosen].level.top > 0
   claim never panics except ["deep recursion"]
   claim if succeeds {
-    result.size == steps.size and every at, point in result { is_right(steps, chosen, at, point) }
+    result.size == steps.size
+      and every at, point in result { is_point_at(steps, chosen, at, point) }
   }
 
   claim if fails {
-    any at in 0..steps.size { rebased(steps, chosen, at).rounds_to(none) }
+    any at in 0..steps.size { rebased_level(steps, chosen, at).rounds_to(none) }
   }
 
   first = steps[chosen].start
@@ -192,11 +193,13 @@ internal spec fn base_for<P: Period>(steps: [Step<P>], chosen: Int, at: Int) -> 
   if steps[at].start == steps[chosen].start { chosen } else { steps[at].start }
 }
 
-internal spec fn rebased<P: Period>(steps: [Step<P>], chosen: Int, at: Int) -> Fraction {
+// The exact level at `at`, when the period at `chosen` is chosen.
+internal spec fn rebased_level<P: Period>(steps: [Step<P>], chosen: Int, at: Int) -> Fraction {
   exact_against(steps, base_for(steps, chosen, at), at)
 }
 
-internal spec fn is_right<P: Period>(
+// The point has the period, base, break and level that the step at `at` calls for.
+internal spec fn is_point_at<P: Period>(
   steps: [Step<P>],
   chosen: Int,
   at: Int,
