@@ -1,38 +1,39 @@
 #!/bin/sh
 # Releases each program in callers/, and each example in README.md, as a project of its own, and
 # runs it. The callers are kept as .txt, since they only compile where the package has been added.
+# Each says at its top what it guards, and makes every call through callers/shared/every_call.txt.
 #
 # A release that proves anything also proves some of the package's claims again, for the caller's
 # types, which is slow and may fail. So a program that has no claim must have nothing to prove.
 # With --with-claim each caller has one, and those proofs have to be found.
 set -eu
 
-mode=${1:-}
+if [ "${1:-}" = --with-claim ]; then mode=with_claim; else mode=without_claim; fi
 package=$PWD
 projects=$(mktemp -d)
 trap 'rm -rf "$projects"' EXIT
 status=0
 
-# Makes a project whose main file is the standard input.
+# Makes an empty project of this name, and sets $project to its folder.
 create() {
-  mkdir -p "$projects/$1/src"
-  cp package.stet "$projects/$1"
-  cat > "$projects/$1/src/main.stet"
+  project=$projects/$1
+  mkdir -p "$project/src"
+  cp package.stet "$project"
 }
 
-# Releases a project and runs it. It has to print the second argument, if there is one.
+# Releases $project and runs it. It has to print just what's in its file `expected`.
 release() {
   if (
-    cd "$projects/$1" &&
+    cd "$project" &&
       stet add "$package" local/like_for_like &&
       stet release &&
       out/main > printed &&
-      { [ $# = 1 ] || echo "$2" | diff - printed; } &&
-      { [ "$mode" = --with-claim ] || proved_nothing; }
+      { [ ! -f expected ] || diff expected printed; } &&
+      { [ $mode = with_claim ] || proved_nothing; }
   ) > "$projects/log" 2>&1; then
-    echo "$1: released"
+    echo "$(basename "$project"): released"
   else
-    echo "$1: FAILED"
+    echo "$(basename "$project"): FAILED"
     cat "$projects/log"
     status=1
   fi
@@ -44,22 +45,21 @@ proved_nothing() {
   return 1
 }
 
-for caller in test/callers/*.main.txt; do
-  name=$(basename "$caller" .main.txt)
-  create "$name" < "$caller"
-  if [ "$mode" = --with-claim ]; then
-    cat test/callers/every_call.txt
-  else
-    grep -v '^  claim ' test/callers/every_call.txt
-  fi > "$projects/$name/src/every_call.stet"
-  release "$name" 10
+for caller in test/callers/*.txt; do
+  create "$(basename "$caller" .txt)"
+  cp "$caller" "$project/src/main.stet"
+  cp test/callers/shared/every_call.txt "$project/src/every_call.stet"
+  cp "test/callers/shared/change_$mode.txt" "$project/src/change.stet"
+  echo passed > "$project/expected"
+  release
 done
 
 for count in $(seq "$(grep -c '^```stet$' README.md)"); do
+  create "readme_$count"
   awk -v wanted="$count" '
     /^```/ { is_in = $0 == "```stet" && ++seen == wanted; next }
-    is_in' README.md | create "readme_$count"
-  release "readme_$count"
+    is_in' README.md > "$project/src/main.stet"
+  release
 done
 
 exit $status

@@ -1,7 +1,9 @@
+// These weeks are numbered with a special case for 2026, which has 53 of them. A span in the next
+// year mustn't reach back over the last.
+
 import local/like_for_like { Panel, Period, Record, Span }
 import ./every_call
 
-// Only 2026 has 53 weeks.
 data Week { year: Int, week: Int }
 
 Week is Period {
@@ -16,7 +18,7 @@ Week is Period {
 
 fn main() {
   (from, to) = (Week { year: 2026, week: 52 }, Week { year: 2026, week: 53 })
-  _ = every_call.change<Text, Week>("A", to)
+  every_call.check<Text, Week>("A", to)
 
   records: List<Record<Text, Week>> = [
     Record { member: "A", period: from, amount: 100 },
@@ -28,5 +30,6 @@ fn main() {
   var panel = Panel.new(records, wait: 0)
   (first, last) = (Week { year: 2027, week: 1 }, Week { year: 2027, week: 4 })
   panel.set_aside([Span { member: "B", first, last }])
-  Console.print("{panel.compare(from, to).growth_percent() else panic("it has no growth")}")
+  every_call.insist(panel.compare(from, to).growth_percent() == 10.0)
+  Console.print("passed")
 }

@@ -1,8 +1,9 @@
+// These trading days are numbered by dividing a date's number, so as to skip weekends.
+
 import local/like_for_like { Period }
 import time
 import ./every_call
 
-// Its numbers come from a date, by arithmetic that skips weekends.
 data Weekday { date: time.Date }
 
 Weekday is Period {
@@ -18,5 +19,6 @@ Weekday is Period {
 
 fn main() {
   friday = Weekday { date: time.Date { year: 2026, month: 1, day: 2 } }
-  Console.print("{every_call.change<Text, Weekday>("A", friday)}")
+  every_call.check<Text, Weekday>("A", friday)
+  Console.print("passed")
 }

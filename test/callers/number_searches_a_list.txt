@@ -1,9 +1,10 @@
+// These days are numbered by a search of a list, which may panic. The members are records.
+
 import local/like_for_like { Period }
 import ./every_call
 
 const open_days: List<Int> = [20260102, 20260105, 20260107]
 
-// Its numbers come from a search of a list.
 data Day { code: Int }
 
 Day is Period {
@@ -14,6 +15,6 @@ Day is Period {
 data Shop { region: Text, id: Int }
 
 fn main() {
-  shop = Shop { region: "North", id: 7 }
-  Console.print("{every_call.change<Shop, Day>(shop, Day { code: 20260105 })}")
+  every_call.check<Shop, Day>(Shop { region: "North", id: 7 }, Day { code: 20260105 })
+  Console.print("passed")
 }

@@ -1,3 +1,5 @@
+// The year of these quarters is any Int, so `number` may overflow. The members are tuples.
+
 import local/like_for_like { Period }
 import ./every_call
 
@@ -13,6 +15,6 @@ Quarter is Period {
 }
 
 fn main() {
-  quarter = Quarter { year: 2026, quarter: 4 }
-  Console.print("{every_call.change<(Text, Int), Quarter>(("North", 7), quarter)}")
+  every_call.check<(Text, Int), Quarter>(("North", 7), Quarter { year: 2026, quarter: 4 })
+  Console.print("passed")
 }

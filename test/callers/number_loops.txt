@@ -1,8 +1,9 @@
+// These ISO weeks are numbered by a loop over the calendar, which a proof can't see through.
+
 import local/like_for_like { Period }
 import time
 import ./every_call
 
-// Its numbers come from a loop over the calendar.
 data Week { year: Int, week: Int }
 
 fn weeks_in(year: Int) -> Int { (time.Date.of(year, 12, 28) else panic("no such year")).iso_week().1 }
@@ -20,4 +21,7 @@ Week is Period {
   }
 }
 
-fn main() { Console.print("{every_call.change<Text, Week>("A", Week { year: 2026, week: 53 })}") }
+fn main() {
+  every_call.check<Text, Week>("A", Week { year: 2026, week: 53 })
+  Console.print("passed")
+}

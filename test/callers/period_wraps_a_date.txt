@@ -1,3 +1,5 @@
+// The calendar's arithmetic is reached through the caller's own `number` and `next`.
+
 import local/like_for_like { Period }
 import time
 import ./every_call
@@ -11,6 +13,7 @@ Day is Period {
 
 fn main() {
   day = Day { date: time.Date { year: 2026, month: 1, day: 1 } }
-  _ = every_call.change<Int, Day>(7, day)
-  Console.print("{every_call.change<Text, Day>("A", day)}")
+  every_call.check<Text, Day>("A", day)
+  every_call.check<Int, Day>(7, day)
+  Console.print("passed")
 }
