@@ -28,7 +28,7 @@ release() {
       stet add "$package" local/like_for_like &&
       stet release &&
       out/main > printed &&
-      { [ ! -f expected ] || diff expected printed; } &&
+      diff expected printed &&
       { [ $mode = with_claim ] || proved_nothing; }
   ) > "$projects/log" 2>&1; then
     echo "$(basename "$project"): released"
@@ -45,6 +45,13 @@ proved_nothing() {
   return 1
 }
 
+# Prints one of README.md's fenced blocks, given its language and its place among that language's.
+readme_block() {
+  awk -v language="$1" -v wanted="$2" '
+    /^```/ { is_in = $0 == "```" language && ++seen == wanted; next }
+    is_in' README.md
+}
+
 for caller in test/callers/*.txt; do
   create "$(basename "$caller" .txt)"
   cp "$caller" "$project/src/main.stet"
@@ -54,11 +61,11 @@ for caller in test/callers/*.txt; do
   release
 done
 
+# Each example is followed by a text block of what it prints.
 for count in $(seq "$(grep -c '^```stet$' README.md)"); do
   create "readme_$count"
-  awk -v wanted="$count" '
-    /^```/ { is_in = $0 == "```stet" && ++seen == wanted; next }
-    is_in' README.md > "$project/src/main.stet"
+  readme_block stet "$count" > "$project/src/main.stet"
+  readme_block text "$count" > "$project/expected"
   release
 done
 
