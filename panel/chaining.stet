@@ -10,8 +10,10 @@ fn Panel.step_after(self, earlier: Step<P>, periods: [P], at: Int) -> Step<P> {
   claim (result.link is :broken(:no_comparable_members))
     == @compare(periods[at - 1], periods[at]).continuing.members.is_empty()
 
+  // This is `@compare(from, to).continuing`, without the work of the other three parts.
   (from, to) = (periods[at - 1], periods[at])
-  comparable = @compare(from, to).continuing
+  (before, after) = (@entries(:before, from, to), @entries(:after, from, to))
+  comparable = comparison.gather(before, after, :continuing)
   prove if not comparable.members.is_empty() {
     @standing(comparable.members[0], from, to) == :continuing
   }
