@@ -245,6 +245,6 @@ It fails with a `BaseProblem` if the chosen period has no records (`:no_records`
 ## Releasing your program
 A program that has nothing else to prove can be released with any type of member or period.
 
-**Once your release has any claim to prove, it also proves some of this package's claims again, for your types.** That takes a minute or two the first time. It's tested with Ints, months, dates, and a caller's own quarters, weeks and trading days, and with members that are text, numbers, tuples or records. It can't be promised for every type, since the proof looks inside your `number` and `next`, and its search has a limit. A claim that your code never panics also needs those two not to, and `year * 52` can overflow if the year is any Int.
+**Once your release has any claim to prove, it also proves some of this package's claims again, for your types.** That takes a minute or two the first time. A claim about `compare` is tested with Ints, months, dates, and a caller's own quarters, weeks and trading days, and with members that are text, numbers, tuples or records. It can't be promised for every type or claim, since the proof looks inside your `number` and `next`, and its search has a limit. A claim that your code never panics also needs those two not to, and `year * 52` can overflow if the year is any Int.
 
 If a release fails at a claim in deps/local.like_for_like, give the package Ints in place of your own types: each period's `number()`, and an id for each member. The figures are the same, but nothing then checks your numbering.
